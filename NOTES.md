@@ -1,0 +1,21 @@
+# Notes
+
+## Open questions about the spec
+- **Which layout does a queued click land on?** If two clicks arrive together and the first opens a
+  dialog, the second could go to what was on screen when it arrived, or to the dialog. It goes to the
+  dialog, as it would have if it were slower, so nothing is pressed through a dialog.
+- **Is "the input" more than a pointer with one button?** The spec names only hover, press and
+  capture, so keys, wheels and other buttons are left to the caller.
+- **How soon is state "no longer used"?** After one whole frame without it, unless the caller asks
+  for a longer grace.
+
+## Rules that must always hold
+1. At most one control holds the pointer, and only a press on that control gives it the hold.
+2. A control that stops being declared loses its hold, and doesn't get it back by returning.
+3. A press and a release on a control make exactly one click, however quickly they come.
+4. Only the control on top is hovered or pressed. Nothing is pressed through another control.
+5. Two controls with one identity are always reported, and never both respond.
+6. A control's state is its own, in whatever order controls are declared. It's kept while it's in
+   use, and retired afterward.
+7. A caller that draws only when input arrives or another frame is asked for never misses input, and
+   is never left showing a stale hover.
