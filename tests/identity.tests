@@ -1,0 +1,46 @@
+import widgets { Id, Ui }
+
+test "an identity is the path of names that leads to it" {
+  var ui = Ui.new()
+  _ = ui.frame((edit frame) => {
+    inner =
+      frame.scope("mixer", (edit mixer) => mixer.scope("left", (edit left) => left.id("mute")))
+    expect inner == Id.of(["mixer", "left", "mute"])
+    expect "{inner}" == "mixer/left/mute"
+    expect frame.id("mute") == Id.of(["mute"])
+  })
+}
+
+test "one name in different scopes isn't a duplicate, however the names are spelled" {
+  var ui = Ui.new()
+  report = ui.frame((edit frame) => {
+    for name in ["a", "b", "a/b", "ab", ""] { frame.control(name) }
+    frame.scope("a", (edit inner) => inner.control("b"))
+    frame.scope("", (edit inner) => inner.control("b"))
+  })
+
+  expect report.duplicates.is_empty()
+}
+
+test "each repeated control and scope is reported, in that frame alone" {
+  var ui = Ui.new()
+  report = ui.frame((edit frame) => {
+    for _ in 0..2 { frame.scope("row", (edit row) => row.control("delete")) }
+  })
+
+  expect report.duplicates == [:scope(Id.of(["row"])), :control(Id.of(["row", "delete"]))]
+  expect "{report.duplicates[1]}" == "the control row/delete is declared more than once"
+
+  next = ui.frame((edit frame) => frame.scope("row", (edit row) => row.control("delete")))
+  expect next.duplicates.is_empty()
+}
+
+data Broken {}
+
+test "a scope that fails is still closed" {
+  var ui = Ui.new()
+  _ = ui.frame((edit frame) => {
+    expect frame.scope("files", (edit _) => { fail Broken {} }) fails Broken {}
+    expect frame.id("next") == Id.of(["next"])
+  })
+}
