@@ -3,9 +3,19 @@
 
 pub module
 
+import ./geometry
 import ./id as ids
+import ./layout { Layout }
 
+pub type Coordinate = geometry.Coordinate
 pub type Id = ids.Id
+pub type Point = geometry.Point
+pub type Rect = geometry.Rect
+
+pub type Event = move(Point) | leave
+
+// What the pointer is doing to one control in one frame.
+pub data Interaction { is_hovered: Bool = false }
 
 // An identity that was declared twice in one frame. A scope and a control may share a name.
 pub type Duplicate = control(Id) | scope(Id)
@@ -26,22 +36,32 @@ pub data Report {
 }
 
 // Everything that lasts from one frame to the next.
-pub type Ui {}
+pub type Ui { position: Point? = none, shown: Layout = Layout.new() }
 
 pub fn Ui.new() -> Ui { Ui {} }
 
-// Runs one frame, in which `declare` declares every control.
-pub fn Ui.frame(edit self, declare: fn(edit Frame)) -> Report {
-  var frame = Frame {}
+// Runs one frame. `events` is the input since the last frame, oldest first, and `declare` declares
+// every control.
+pub fn Ui.frame(edit self, events: [Event], declare: fn(edit Frame)) -> Report {
+  if events.last() is some(event) {
+    @position = if event is :move(point) { point } else { none }
+  }
+
+  var frame = Frame {
+    hovered: if @position is some(point) { @shown.control_at(point) } else { none },
+  }
+
   declare(edit frame)
+  @shown = take frame.layout
   Report { duplicates: frame.duplicates }
 }
 
 // A frame that's being declared.
 pub unique type Frame {
+  hovered: Id?,
   current_scope: Id = Id.root(),
   scopes: Set<Id> = Set(),
-  controls: Set<Id> = Set(),
+  layout: Layout = Layout.new(),
   duplicates: List<Duplicate> = [],
 }
 
@@ -49,8 +69,11 @@ pub unique type Frame {
 pub fn Frame.id(self, name: Str) -> Id { @current_scope.child(name) }
 
 // Runs `declare` in a nested scope, whose names are distinct from those of every other scope.
-pub fn Frame.scope<R: Owned, E>(edit self, name: Str, declare: fn(edit Frame) -> R fails E) -> R
-    fails E {
+pub fn Frame.scope<R: Owned, E>(
+  edit self,
+  name: Str,
+  declare: fn(edit Frame) -> R fails E,
+) -> ignorable R fails E {
   id = @id(name)
   if not @scopes.add(id) { @duplicates.push(:scope(id)) }
 
@@ -64,8 +87,16 @@ pub fn Frame.scope<R: Owned, E>(edit self, name: Str, declare: fn(edit Frame) ->
   answer
 }
 
-// Declares a control.
-pub fn Frame.control(edit self, name: Str) {
+// Declares a control, and returns what the pointer is doing to it. Where controls overlap, the
+// highest layer wins, and then the latest declaration.
+//
+// If this frame already has a control with the same identity, this one is reported and stays idle.
+pub fn Frame.control(edit self, name: Str, rect: Rect, layer: Int = 0) -> ignorable Interaction {
   id = @id(name)
-  if not @controls.add(id) { @duplicates.push(:control(id)) }
+  if not @layout.add(id, rect, layer) {
+    @duplicates.push(:control(id))
+    return Interaction {}
+  }
+
+  Interaction { is_hovered: @hovered == id }
 }

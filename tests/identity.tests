@@ -1,8 +1,9 @@
 import widgets { Id, Ui }
+import ./helpers { square }
 
 test "an identity is the path of names that leads to it" {
   var ui = Ui.new()
-  _ = ui.frame((edit frame) => {
+  _ = ui.frame([], (edit frame) => {
     inner =
       frame.scope("mixer", (edit mixer) => mixer.scope("left", (edit left) => left.id("mute")))
     expect inner == Id.of(["mixer", "left", "mute"])
@@ -13,10 +14,10 @@ test "an identity is the path of names that leads to it" {
 
 test "one name in different scopes isn't a duplicate, however the names are spelled" {
   var ui = Ui.new()
-  report = ui.frame((edit frame) => {
-    for name in ["a", "b", "a/b", "ab", ""] { frame.control(name) }
-    frame.scope("a", (edit inner) => inner.control("b"))
-    frame.scope("", (edit inner) => inner.control("b"))
+  report = ui.frame([], (edit frame) => {
+    for name in ["a", "b", "a/b", "ab", ""] { frame.control(name, square(0)) }
+    frame.scope("a", (edit inner) => inner.control("b", square(0)))
+    frame.scope("", (edit inner) => inner.control("b", square(0)))
   })
 
   expect report.duplicates.is_empty()
@@ -24,14 +25,17 @@ test "one name in different scopes isn't a duplicate, however the names are spel
 
 test "each repeated control and scope is reported, in that frame alone" {
   var ui = Ui.new()
-  report = ui.frame((edit frame) => {
-    for _ in 0..2 { frame.scope("row", (edit row) => row.control("delete")) }
+  report = ui.frame([], (edit frame) => {
+    for _ in 0..2 {
+      frame.scope("row", (edit row) => row.control("delete", square(0)))
+    }
   })
 
   expect report.duplicates == [:scope(Id.of(["row"])), :control(Id.of(["row", "delete"]))]
   expect "{report.duplicates[1]}" == "the control row/delete is declared more than once"
 
-  next = ui.frame((edit frame) => frame.scope("row", (edit row) => row.control("delete")))
+  next =
+    ui.frame([], (edit frame) => frame.scope("row", (edit row) => row.control("delete", square(0))))
   expect next.duplicates.is_empty()
 }
 
@@ -39,7 +43,7 @@ data Broken {}
 
 test "a scope that fails is still closed" {
   var ui = Ui.new()
-  _ = ui.frame((edit frame) => {
+  _ = ui.frame([], (edit frame) => {
     expect frame.scope("files", (edit _) => { fail Broken {} }) fails Broken {}
     expect frame.id("next") == Id.of(["next"])
   })

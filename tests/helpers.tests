@@ -1,0 +1,36 @@
+import widgets { Duplicate, Event, Interaction, Point, Rect, Report, Ui }
+
+// A square of 10 by 10, whose left edge is at x.
+pub fn square(x: Int) -> Rect { Rect { x, y: 0, width: 10, height: 10 } }
+
+// A point halfway down the row of squares.
+pub fn at(x: Int) -> Point { Point { x, y: 5 } }
+
+pub data Control { name: Text, rect: Rect, layer: Int = 0 }
+
+pub fn control(name: Str, x: Int, layer: Int = 0) -> Control {
+  Control { name, rect: square(x), layer }
+}
+
+pub data Outcome { interactions: List<Interaction>, report: Report }
+
+// Runs a frame that declares these controls.
+pub fn run(edit ui: Ui, events: [Event], controls: [Control]) -> Outcome {
+  var interactions = List<Interaction>()
+  report = ui.frame(events, (edit frame) => {
+    for each in controls {
+      interactions.push(frame.control(each.name, each.rect, each.layer))
+    }
+  })
+
+  Outcome { interactions, report }
+}
+
+// An interface that has shown these controls once.
+pub fn showing(controls: [Control]) -> Ui {
+  var ui = Ui.new()
+  _ = run(edit ui, [], controls)
+  ui
+}
+
+pub fn hovers(outcome: Outcome) -> List<Bool> { outcome.interactions.map(each => each.is_hovered) }
