@@ -5,17 +5,37 @@ pub module
 
 import ./geometry
 import ./id as ids
+import ./input
 import ./layout { Layout }
+import ./pointer { Pointer, Signals }
 
 pub type Coordinate = geometry.Coordinate
+pub type Drag = pointer.Drag
+pub type Event = input.Event
 pub type Id = ids.Id
+pub type Offset = pointer.Offset
 pub type Point = geometry.Point
 pub type Rect = geometry.Rect
 
-pub type Event = move(Point) | leave
-
 // What the pointer is doing to one control in one frame.
-pub data Interaction { is_hovered: Bool = false }
+pub data Interaction {
+  // The pointer is over this control, and the button is either up or was pressed on it.
+  is_hovered: Bool = false,
+
+  // This control holds the pointer: from the frame of the press, up to but not in that of the
+  // release.
+  is_held: Bool = false,
+
+  // Each of these is true for one frame. A click is a release over the control that was pressed.
+  was_pressed: Bool = false,
+  was_released: Bool = false,
+  was_clicked: Bool = false,
+  was_canceled: Bool = false,
+
+  // This is set in every frame of a hold, including the one that ends it, so a slider that follows
+  // it sees where the button was released.
+  drag: Drag? = none,
+}
 
 // An identity that was declared twice in one frame. A scope and a control may share a name.
 pub type Duplicate = control(Id) | scope(Id)
@@ -31,39 +51,39 @@ Duplicate is Shown {
 
 // What a frame leaves for its caller to act on.
 pub data Report {
+  // The control that holds the pointer now that the frame is over.
+  holder: Id?,
+
   // One entry for each declaration that repeated an earlier one, in order.
   duplicates: List<Duplicate>,
 }
 
 // Everything that lasts from one frame to the next.
-pub type Ui { position: Point? = none, shown: Layout = Layout.new() }
+pub type Ui { pointer: Pointer = Pointer.new(), shown: Layout = Layout.new() }
 
 pub fn Ui.new() -> Ui { Ui {} }
 
 // Runs one frame. `events` is the input since the last frame, oldest first, and `declare` declares
-// every control.
+// every control. A frame acts on at most one press or release, and keeps the rest for later frames.
 pub fn Ui.frame(edit self, events: [Event], declare: fn(edit Frame)) -> Report {
-  if events.last() is some(event) {
-    @position = if event is :move(point) { point } else { none }
-  }
-
-  var frame = Frame {
-    hovered: if @position is some(point) { @shown.control_at(point) } else { none },
-  }
-
+  var frame = Frame { signals: @pointer.begin_frame(events, @shown) }
   declare(edit frame)
   @shown = take frame.layout
-  Report { duplicates: frame.duplicates }
+  @pointer.end_frame(@shown)
+  Report { holder: @pointer.holder(), duplicates: frame.duplicates }
 }
 
 // A frame that's being declared.
 pub unique type Frame {
-  hovered: Id?,
+  signals: Signals,
   current_scope: Id = Id.root(),
   scopes: Set<Id> = Set(),
   layout: Layout = Layout.new(),
   duplicates: List<Duplicate> = [],
 }
+
+// Where the pointer is in this frame, which trails the real one while input is queued.
+pub fn Frame.pointer(self) -> Point? { @signals.position }
 
 // The identity that this name has in the current scope.
 pub fn Frame.id(self, name: Str) -> Id { @current_scope.child(name) }
@@ -98,5 +118,21 @@ pub fn Frame.control(edit self, name: Str, rect: Rect, layer: Int = 0) -> ignora
     return Interaction {}
   }
 
-  Interaction { is_hovered: @hovered == id }
+  interaction_of(id, @signals)
+}
+
+fn interaction_of(id: Id, signals: Signals) -> Interaction {
+  is_hovered = signals.hovered == id
+  activity = signals.activity else return Interaction { is_hovered }
+  if activity.id != id { return Interaction { is_hovered } }
+
+  Interaction {
+    is_hovered,
+    is_held: activity.phase is :pressed | :held,
+    was_pressed: activity.phase is :pressed,
+    was_released: activity.phase is :clicked | :released,
+    was_clicked: activity.phase is :clicked,
+    was_canceled: activity.phase is :canceled,
+    drag: activity.drag,
+  }
 }

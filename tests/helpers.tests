@@ -34,3 +34,24 @@ pub fn showing(controls: [Control]) -> Ui {
 }
 
 pub fn hovers(outcome: Outcome) -> List<Bool> { outcome.interactions.map(each => each.is_hovered) }
+
+// Runs a frame, and says what happened in it, as in "a: hovered held pressed".
+pub fn story(edit ui: Ui, events: [Event], controls: [Control]) -> Text {
+  var parts = List<Text>()
+  for index, it in run(edit ui, events, controls).interactions {
+    words = [
+      (it.is_hovered, "hovered"),
+      (it.is_held, "held"),
+      (it.was_pressed, "pressed"),
+      (it.was_released, "released"),
+      (it.was_clicked, "clicked"),
+      (it.was_canceled, "canceled"),
+    ]
+      .filter(pair => pair.0)
+      .map(pair => pair.1)
+
+    if not words.is_empty() { parts.push("{controls[index].name}: {words.join(" ")}") }
+  }
+
+  parts.join(", ")
+}

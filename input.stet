@@ -1,0 +1,46 @@
+// Input that has arrived, and that no frame has acted on yet.
+
+import ./geometry { Point }
+
+// `leave` says that the pointer has left the window, which doesn't end a hold. `cancel` ends one
+// without a click, and is for when the window loses the focus or a touch is interrupted.
+pub type Event = move(Point) | press(Point) | release(Point) | leave | cancel
+
+// A change of the button's state, each of which gets a frame of its own.
+pub type Change = press(Point) | release(Point) | cancel
+
+// Presses alternate with their endings. Moves aren't queued, since each change has its own position
+// and only the newest position matters after those.
+pub type Queue {
+  changes: Deque<Change> = Deque(),
+  pub readonly newest_position: Point? = none,
+  ends_pressed: Bool = false,
+}
+
+pub fn Queue.new() -> Queue { Queue {} }
+
+pub fn Queue.push(edit self, event: Event) {
+  match event {
+    :move(point) => @newest_position = point
+    :leave => @newest_position = none
+    :cancel => @end_press(:cancel)
+    :press(point) => {
+      // If the button is already down, its release was lost, perhaps outside the window.
+      @end_press(:cancel)
+      @changes.push_back(:press(point))
+      @ends_pressed = true
+      @newest_position = point
+    }
+    :release(point) => {
+      @end_press(:release(point))
+      @newest_position = point
+    }
+  }
+}
+
+fn Queue.end_press(edit self, ending: Change) {
+  if @ends_pressed { @changes.push_back(ending) }
+  @ends_pressed = false
+}
+
+pub fn Queue.pop(edit self) -> Change? { @changes.pop_front() }

@@ -1,0 +1,91 @@
+// The pointer's state from frame to frame: where it is, and which control holds it.
+
+import ./geometry { Point }
+import ./id { Id }
+import ./input { Event, Queue }
+import ./layout { Layout }
+
+// How far the pointer moved.
+pub data Offset { x: Int, y: Int }
+
+// The path of a hold. Its steps add up to the way from `origin` to `position`.
+pub data Drag { origin: Point, position: Point, step: Offset }
+
+// A hold is pressed in its first frame, and ends in one of the last three ways.
+pub type Phase = pressed | held | clicked | released | canceled
+
+pub data Activity { id: Id, phase: Phase, drag: Drag }
+
+// What the pointer does in one frame. It's settled before any control is declared, so it can't
+// depend on their order.
+pub data Signals { position: Point?, hovered: Id?, activity: Activity? }
+
+type Hold { id: Id, origin: Point, position: Point }
+
+pub type Pointer {
+  queue: Queue = Queue.new(),
+  position: Point? = none,
+  is_down: Bool = false,
+  hold: Hold? = none,
+}
+
+pub fn Pointer.new() -> Pointer { Pointer {} }
+
+pub fn Pointer.holder(self) -> Id? { @hold?.id }
+
+// Queues the new events, and acts on as much input as one frame can show.
+pub fn Pointer.begin_frame(edit self, events: [Event], shown: Layout) -> Signals {
+  for event in events { @queue.push(event) }
+
+  activity = match @queue.pop() {
+    some(:press(point)) => @press(point, shown)
+    some(:release(point)) => @release(point, shown)
+    some(:cancel) => @end_hold(:canceled)
+    none => {
+      @position = @queue.newest_position
+      @follow(:held)
+    }
+  }
+
+  Signals { position: @position, hovered: @hovered(shown), activity }
+}
+
+// Takes the hold away from a control that this frame didn't declare.
+pub fn Pointer.end_frame(edit self, declared: Layout) {
+  if @hold is some(hold) and not declared.has(hold.id) { @hold = none }
+}
+
+// While the button is down, only the holder can be hovered.
+pub fn Pointer.hovered(self, layout: Layout) -> Id? {
+  id = try layout.control_at(try @position)
+  if @is_down and @holder() != id { none } else { id }
+}
+
+fn Pointer.press(edit self, point: Point, shown: Layout) -> Activity? {
+  @position = point
+  @is_down = true
+  @hold = shown.control_at(point).map(id => Hold { id, origin: point, position: point })
+  @follow(:pressed)
+}
+
+fn Pointer.release(edit self, point: Point, shown: Layout) -> Activity? {
+  @position = point
+  is_click = @hold is some(hold) and shown.control_at(point) == hold.id
+  @end_hold(if is_click { :clicked } else { :released })
+}
+
+fn Pointer.end_hold(edit self, ending: Phase) -> Activity? {
+  activity = @follow(ending)
+  @is_down = false
+  @hold = none
+  activity
+}
+
+// Moves the hold to where the pointer is. It stays put while the pointer is out of the window.
+fn Pointer.follow(edit self, phase: Phase) -> Activity? {
+  edit hold = try @hold
+  position = @position else hold.position
+  step = Offset { x: position.x - hold.position.x, y: position.y - hold.position.y }
+  hold.position = position
+  Activity { id: hold.id, phase, drag: Drag { origin: hold.origin, position, step } }
+}
