@@ -44,3 +44,5 @@ fn Queue.end_press(edit self, ending: Change) {
 }
 
 pub fn Queue.pop(edit self) -> Change? { @changes.pop_front() }
+
+pub fn Queue.next(self) -> Change? { try @changes.first() }

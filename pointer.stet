@@ -27,6 +27,10 @@ pub type Pointer {
   position: Point? = none,
   is_down: Bool = false,
   hold: Hold? = none,
+  pub readonly hovered: Id? = none,
+
+  // The caller may react to this frame's input after it has drawn what that reaction changes.
+  had_effect: Bool = false,
 }
 
 pub fn Pointer.new() -> Pointer { Pointer {} }
@@ -37,7 +41,8 @@ pub fn Pointer.holder(self) -> Id? { @hold?.id }
 pub fn Pointer.begin_frame(edit self, events: [Event], shown: Layout) -> Signals {
   for event in events { @queue.push(event) }
 
-  activity = match @queue.pop() {
+  change = @queue.pop()
+  activity = match change {
     some(:press(point)) => @press(point, shown)
     some(:release(point)) => @release(point, shown)
     some(:cancel) => @end_hold(:canceled)
@@ -47,16 +52,28 @@ pub fn Pointer.begin_frame(edit self, events: [Event], shown: Layout) -> Signals
     }
   }
 
-  Signals { position: @position, hovered: @hovered(shown), activity }
+  hovered = @find_hovered(shown)
+  was_dragged = activity is some(it) and it.drag.step != Offset { x: 0, y: 0 }
+  @had_effect = change is not none or was_dragged or hovered != @hovered
+  @hovered = hovered
+  Signals { position: @position, hovered, activity }
 }
 
 // Takes the hold away from a control that this frame didn't declare.
 pub fn Pointer.end_frame(edit self, declared: Layout) {
-  if @hold is some(hold) and not declared.has(hold.id) { @hold = none }
+  if @hold is some(hold) and not declared.has(hold.id) {
+    @hold = none
+    @had_effect = true
+  }
+}
+
+// Whether another frame could look different from the one that just ended, without any new input.
+pub fn Pointer.needs_frame(self, declared: Layout) -> Bool {
+  @had_effect or @queue.next() is not none or @find_hovered(declared) != @hovered
 }
 
 // While the button is down, only the holder can be hovered.
-pub fn Pointer.hovered(self, layout: Layout) -> Id? {
+fn Pointer.find_hovered(self, layout: Layout) -> Id? {
   id = try layout.control_at(try @position)
   if @is_down and @holder() != id { none } else { id }
 }

@@ -51,6 +51,12 @@ Duplicate is Shown {
 
 // What a frame leaves for its caller to act on.
 pub data Report {
+  // Run another frame soon, even if no input arrives. When this is false, it's safe to sleep.
+  needs_frame: Bool,
+
+  // The control that this frame found under the pointer.
+  hovered: Id?,
+
   // The control that holds the pointer now that the frame is over.
   holder: Id?,
 
@@ -70,7 +76,13 @@ pub fn Ui.frame(edit self, events: [Event], declare: fn(edit Frame)) -> Report {
   declare(edit frame)
   @shown = take frame.layout
   @pointer.end_frame(@shown)
-  Report { holder: @pointer.holder(), duplicates: frame.duplicates }
+
+  Report {
+    needs_frame: frame.wants_another or @pointer.needs_frame(@shown),
+    hovered: @pointer.hovered,
+    holder: @pointer.holder(),
+    duplicates: frame.duplicates,
+  }
 }
 
 // A frame that's being declared.
@@ -80,10 +92,14 @@ pub unique type Frame {
   scopes: Set<Id> = Set(),
   layout: Layout = Layout.new(),
   duplicates: List<Duplicate> = [],
+  wants_another: Bool = false,
 }
 
 // Where the pointer is in this frame, which trails the real one while input is queued.
 pub fn Frame.pointer(self) -> Point? { @signals.position }
+
+// Asks for another frame, as an animation does until it's over.
+pub fn Frame.request_frame(edit self) { @wants_another = true }
 
 // The identity that this name has in the current scope.
 pub fn Frame.id(self, name: Str) -> Id { @current_scope.child(name) }

@@ -55,3 +55,10 @@ pub fn story(edit ui: Ui, events: [Event], controls: [Control]) -> Text {
 
   parts.join(", ")
 }
+
+// Runs a frame, and then more until none is needed.
+pub fn run_until_idle(edit ui: Ui, events: [Event], controls: [Control]) -> List<Outcome> {
+  var outcomes: List<Outcome> = [run(edit ui, events, controls)]
+  while outcomes[outcomes.size - 1].report.needs_frame { outcomes.push(run(edit ui, [], controls)) }
+  outcomes
+}
