@@ -20,7 +20,16 @@ pub data Activity { id: Id, phase: Phase, drag: Drag }
 // depend on their order.
 pub data Signals { position: Point?, hovered: Id?, activity: Activity? }
 
-type Hold { id: Id, origin: Point, position: Point }
+type Hold {
+  id: Id,
+  origin: Point,
+  position: Point,
+
+  // Whether the release is a click, if it was already queued when the press was acted on. The user
+  // never saw the frame in between, so whatever that frame moves or covers mustn't cost them the
+  // click.
+  quick_verdict: Bool?,
+}
 
 pub type Pointer {
   queue: Queue = Queue.new(),
@@ -28,6 +37,11 @@ pub type Pointer {
   is_down: Bool = false,
   hold: Hold? = none,
   pub readonly hovered: Id? = none,
+
+  // The frame that reports a click may be declared partly before the caller reacts to it. So a
+  // press waits for the layout of the frame after that one, and likewise for the first layout of
+  // all.
+  is_layout_stale: Bool = true,
 
   // The caller may react to this frame's input after it has drawn what that reaction changes.
   had_effect: Bool = false,
@@ -41,13 +55,16 @@ pub fn Pointer.holder(self) -> Id? { @hold?.id }
 pub fn Pointer.begin_frame(edit self, events: [Event], shown: Layout) -> Signals {
   for event in events { @queue.push(event) }
 
-  change = @queue.pop()
+  must_wait = @is_layout_stale and @queue.next() is some(:press(_))
+  change = if must_wait { none } else { @queue.pop() }
+  @is_layout_stale = change is some(:release(_) | :cancel)
+
   activity = match change {
     some(:press(point)) => @press(point, shown)
     some(:release(point)) => @release(point, shown)
     some(:cancel) => @end_hold(:canceled)
     none => {
-      @position = @queue.newest_position
+      if not must_wait { @position = @queue.newest_position }
       @follow(:held)
     }
   }
@@ -81,13 +98,20 @@ fn Pointer.find_hovered(self, layout: Layout) -> Id? {
 fn Pointer.press(edit self, point: Point, shown: Layout) -> Activity? {
   @position = point
   @is_down = true
-  @hold = shown.control_at(point).map(id => Hold { id, origin: point, position: point })
+  id = try shown.control_at(point)
+  quick_verdict = if @queue.next() is some(:release(end)) {
+    shown.control_at(end) == id
+  } else {
+    none
+  }
+
+  @hold = Hold { id, origin: point, position: point, quick_verdict }
   @follow(:pressed)
 }
 
 fn Pointer.release(edit self, point: Point, shown: Layout) -> Activity? {
   @position = point
-  is_click = @hold is some(hold) and shown.control_at(point) == hold.id
+  is_click = @hold is some(hold) and (hold.quick_verdict else (shown.control_at(point) == hold.id))
   @end_hold(if is_click { :clicked } else { :released })
 }
 

@@ -61,6 +61,7 @@ test "a second press cancels a hold whose release was lost" {
   var ui = showing(row())
   _ = run(edit ui, [:press(at(5))], row())
   expect story(edit ui, [:press(at(15))], row()) == "a: hovered canceled"
+  expect story(edit ui, [], row()) == "a: hovered"
   expect story(edit ui, [], row()) == "b: hovered held pressed"
 }
 
