@@ -7,6 +7,7 @@ import ./geometry
 import ./id as ids
 import ./input
 import ./layout { Layout }
+import ./memory { Memory }
 import ./pointer { Pointer, Signals }
 
 pub type Coordinate = geometry.Coordinate
@@ -64,16 +65,32 @@ pub data Report {
   duplicates: List<Duplicate>,
 }
 
-// Everything that lasts from one frame to the next.
-pub type Ui { pointer: Pointer = Pointer.new(), shown: Layout = Layout.new() }
+// Everything that lasts from one frame to the next. State is the type of what controls remember.
+pub type Ui<State: Owned> {
+  pointer: Pointer,
+  shown: Layout,
+  memory: Memory<State>,
+  grace_frames: Size,
+}
 
-pub fn Ui.new() -> Ui { Ui {} }
+// State is retired at the end of the first frame that doesn't use it, unless `grace_frames` lets it
+// sit out that many frames in a row.
+pub fn Ui.new(grace_frames: Size = 0) -> Ui<State> {
+  Ui { pointer: Pointer.new(), shown: Layout.new(), memory: Memory.new(), grace_frames }
+}
+
+// Reads a control's state between frames. This doesn't keep it from being retired.
+pub fn Ui.remembered(self, id: Id) -> read State? { @memory.get(id) }
 
 // Runs one frame. `events` is the input since the last frame, oldest first, and `declare` declares
 // every control. A frame acts on at most one press or release, and keeps the rest for later frames.
-pub fn Ui.frame(edit self, events: [Event], declare: fn(edit Frame)) -> Report {
-  var frame = Frame { signals: @pointer.begin_frame(events, @shown) }
+pub fn Ui.frame(edit self, events: [Event], declare: fn(edit Frame<State>)) -> Report {
+  signals = @pointer.begin_frame(events, @shown)
+  var frame = Frame<State> { signals, memory: replace(edit @memory, Memory.new()) }
   declare(edit frame)
+
+  @memory = take frame.memory
+  @memory.end_frame(@grace_frames)
   @shown = take frame.layout
   @pointer.end_frame(@shown)
 
@@ -86,8 +103,9 @@ pub fn Ui.frame(edit self, events: [Event], declare: fn(edit Frame)) -> Report {
 }
 
 // A frame that's being declared.
-pub unique type Frame {
+pub unique type Frame<State: Owned> {
   signals: Signals,
+  memory: Memory<State>,
   current_scope: Id = Id.root(),
   scopes: Set<Id> = Set(),
   layout: Layout = Layout.new(),
@@ -105,10 +123,10 @@ pub fn Frame.request_frame(edit self) { @wants_another = true }
 pub fn Frame.id(self, name: Str) -> Id { @current_scope.child(name) }
 
 // Runs `declare` in a nested scope, whose names are distinct from those of every other scope.
-pub fn Frame.scope<R: Owned, E>(
+pub fn Frame.scope<State: Owned, R: Owned, E>(
   edit self,
   name: Str,
-  declare: fn(edit Frame) -> R fails E,
+  declare: fn(edit Frame<State>) -> R fails E,
 ) -> ignorable R fails E {
   id = @id(name)
   if not @scopes.add(id) { @duplicates.push(:scope(id)) }
@@ -134,7 +152,17 @@ pub fn Frame.control(edit self, name: Str, rect: Rect, layer: Int = 0) -> ignora
     return Interaction {}
   }
 
+  @memory.touch(id)
   interaction_of(id, @signals)
+}
+
+// Returns the state that's kept under this name in the current scope, which starts as `initial`.
+// Change it in place, as in `frame.remember("count", 0) += 1`.
+//
+// State is in use in each frame that calls this for it, or declares a control with its name.
+pub fn Frame.remember(edit self, name: Str, take initial: State) -> edit State {
+  id = @id(name)
+  @memory.remember(id, initial)
 }
 
 fn interaction_of(id: Id, signals: Signals) -> Interaction {

@@ -15,7 +15,7 @@ pub fn control(name: Str, x: Int, layer: Int = 0) -> Control {
 pub data Outcome { interactions: List<Interaction>, report: Report }
 
 // Runs a frame that declares these controls.
-pub fn run(edit ui: Ui, events: [Event], controls: [Control]) -> Outcome {
+pub fn run(edit ui: Ui<Int>, events: [Event], controls: [Control]) -> Outcome {
   var interactions = List<Interaction>()
   report = ui.frame(events, (edit frame) => {
     for each in controls {
@@ -27,8 +27,8 @@ pub fn run(edit ui: Ui, events: [Event], controls: [Control]) -> Outcome {
 }
 
 // An interface that has shown these controls once.
-pub fn showing(controls: [Control]) -> Ui {
-  var ui = Ui.new()
+pub fn showing(controls: [Control]) -> Ui<Int> {
+  var ui = Ui<Int>.new()
   _ = run(edit ui, [], controls)
   ui
 }
@@ -36,7 +36,7 @@ pub fn showing(controls: [Control]) -> Ui {
 pub fn hovers(outcome: Outcome) -> List<Bool> { outcome.interactions.map(each => each.is_hovered) }
 
 // Runs a frame, and says what happened in it, as in "a: hovered held pressed".
-pub fn story(edit ui: Ui, events: [Event], controls: [Control]) -> Text {
+pub fn story(edit ui: Ui<Int>, events: [Event], controls: [Control]) -> Text {
   var parts = List<Text>()
   for index, it in run(edit ui, events, controls).interactions {
     words = [
@@ -57,7 +57,7 @@ pub fn story(edit ui: Ui, events: [Event], controls: [Control]) -> Text {
 }
 
 // Runs a frame, and then more until none is needed.
-pub fn run_until_idle(edit ui: Ui, events: [Event], controls: [Control]) -> List<Outcome> {
+pub fn run_until_idle(edit ui: Ui<Int>, events: [Event], controls: [Control]) -> List<Outcome> {
   var outcomes: List<Outcome> = [run(edit ui, events, controls)]
   while outcomes[outcomes.size - 1].report.needs_frame { outcomes.push(run(edit ui, [], controls)) }
   outcomes

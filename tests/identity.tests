@@ -2,7 +2,7 @@ import widgets { Id, Ui }
 import ./helpers { square }
 
 test "an identity is the path of names that leads to it" {
-  var ui = Ui.new()
+  var ui = Ui<Int>.new()
   _ = ui.frame([], (edit frame) => {
     inner =
       frame.scope("mixer", (edit mixer) => mixer.scope("left", (edit left) => left.id("mute")))
@@ -13,7 +13,7 @@ test "an identity is the path of names that leads to it" {
 }
 
 test "one name in different scopes isn't a duplicate, however the names are spelled" {
-  var ui = Ui.new()
+  var ui = Ui<Int>.new()
   report = ui.frame([], (edit frame) => {
     for name in ["a", "b", "a/b", "ab", ""] { frame.control(name, square(0)) }
     frame.scope("a", (edit inner) => inner.control("b", square(0)))
@@ -24,7 +24,7 @@ test "one name in different scopes isn't a duplicate, however the names are spel
 }
 
 test "each repeated control and scope is reported, in that frame alone" {
-  var ui = Ui.new()
+  var ui = Ui<Int>.new()
   report = ui.frame([], (edit frame) => {
     for _ in 0..2 {
       frame.scope("row", (edit row) => row.control("delete", square(0)))
@@ -42,7 +42,7 @@ test "each repeated control and scope is reported, in that frame alone" {
 data Broken {}
 
 test "a scope that fails is still closed" {
-  var ui = Ui.new()
+  var ui = Ui<Int>.new()
   _ = ui.frame([], (edit frame) => {
     expect frame.scope("files", (edit _) => { fail Broken {} }) fails Broken {}
     expect frame.id("next") == Id.of(["next"])

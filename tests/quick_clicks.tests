@@ -36,7 +36,7 @@ test "a slow release is judged by what the user could see" {
 }
 
 test "a click before the first frame waits for a layout" {
-  var ui = Ui.new()
+  var ui = Ui<Int>.new()
   expect clicks(run_until_idle(edit ui, click(5), [control("a", 0)])) == [0]
 }
 

@@ -1,0 +1,31 @@
+// The state that controls keep between frames.
+
+import ./id { Id }
+
+// The age is how many frames have ended since the value was last used.
+type Entry<State: Owned> { value: State, age: Int }
+
+pub type Memory<State: Owned> { entries: Map<Id, Entry<State>> }
+
+pub fn Memory.new() -> Memory<State> { Memory { entries: Map() } }
+
+// Reads a value, which doesn't count as using it.
+pub fn Memory.get(self, id: Id) -> read State? { (try @entries.get(id)).value }
+
+// Returns the value in place, after storing `initial` if there was none.
+pub fn Memory.remember(edit self, id: Id, take initial: State) -> edit State {
+  edit entry = @entries.get_or_insert(id, Entry { value: initial, age: 0 })
+  entry.age = 0
+  entry.value
+}
+
+// Counts the value as used, if there is one.
+pub fn Memory.touch(edit self, id: Id) {
+  if edit @entries.get(id) is some(entry) { entry.age = 0 }
+}
+
+// Retires the values that have now gone unused for more than `grace_frames` whole frames.
+pub fn Memory.end_frame(edit self, grace_frames: Size) {
+  @entries.retain((_, entry) => entry.age <= grace_frames)
+  for _, edit entry in @entries { entry.age += 1 }
+}
