@@ -12,6 +12,8 @@ pub fn Id.of(names: [Str]) -> Id { Id { names: names.map(name => copy name) } }
 pub fn Id.root() -> Id { Id { names: [] } }
 
 pub fn Id.child(self, name: Str) -> Id {
+  claim result.names == @names + [name]
+
   var names = List<Text>()
   names.reserve(@names.size + 1)
   names.extend(@names)

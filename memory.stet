@@ -21,11 +21,25 @@ pub fn Memory.remember(edit self, id: Id, take initial: State) -> edit State {
 
 // Counts the value as used, if there is one.
 pub fn Memory.touch(edit self, id: Id) {
+  claim every other: Id { identical(@get(other), (old self).get(other)) }
+  claim @get(id) is none or @age(id) == 0
+  claim every other: Id { other == id or @age(other) == (old self).age(other) }
+
   if edit @entries.get(id) is some(entry) { entry.age = 0 }
 }
 
 // Retires the values that have now gone unused for more than `grace_frames` whole frames.
 pub fn Memory.end_frame(edit self, grace_frames: Size) {
+  claim every id: Id {
+    if (old self).age(id) is some(age) and age <= grace_frames {
+      identical(@get(id), (old self).get(id)) and @age(id) == age + 1
+    } else {
+      @get(id) is none
+    }
+  }
+
   @entries.retain((_, entry) => entry.age <= grace_frames)
   for _, edit entry in @entries { entry.age += 1 }
 }
+
+pub spec fn Memory.age(self, id: Id) -> Int? { @entries.get(id)?.age }

@@ -85,6 +85,10 @@ pub fn Ui.remembered(self, id: Id) -> read State? { @memory.get(id) }
 // Runs one frame. `events` is the input since the last frame, oldest first, and `declare` declares
 // every control. A frame acts on at most one press or release, and keeps the rest for later frames.
 pub fn Ui.frame(edit self, events: [Event], declare: fn(edit Frame<State>)) -> Report {
+  // A control that this frame didn't declare doesn't hold the pointer.
+  claim result.holder == @holder()
+  claim if @holder() is some(id) { @shown.has(id) }
+
   signals = @pointer.begin_frame(events, @shown)
   var frame = Frame<State> { signals, memory: replace(edit @memory, Memory.new()) }
   declare(edit frame)
@@ -146,6 +150,15 @@ pub fn Frame.scope<State: Owned, R: Owned, E>(
 //
 // If this frame already has a control with the same identity, this one is reported and stays idle.
 pub fn Frame.control(edit self, name: Str, rect: Rect, layer: Int = 0) -> ignorable Interaction {
+  // A duplicate is always reported and never responds, and nothing else is reported.
+  claim if (old self).has_declared(@id(name)) {
+    result == Interaction {} and @duplicates == old @duplicates + [:control(@id(name))]
+  } else {
+    @duplicates == old @duplicates
+  }
+
+  claim @has_declared(@id(name))
+
   id = @id(name)
   if not @layout.add(id, rect, layer) {
     @duplicates.push(:control(id))
@@ -179,4 +192,18 @@ fn interaction_of(id: Id, signals: Signals) -> Interaction {
     was_canceled: activity.phase is :canceled,
     drag: activity.drag,
   }
+}
+
+// The claims are written in terms of these definitions.
+
+pub spec fn Ui.holder(self) -> Id? { @pointer.holder() }
+
+pub spec fn Frame.has_declared(self, id: Id) -> Bool { @layout.has(id) }
+
+pub spec fn Frame.has_told_holder(self) -> Bool {
+  @signals.activity is some(it) and @has_declared(it.id)
+}
+
+pub spec fn Frame.has_told_hovered(self) -> Bool {
+  @signals.hovered is some(id) and @has_declared(id)
 }
