@@ -46,3 +46,6 @@ fn Queue.end_press(edit self, ending: Change) {
 pub fn Queue.pop(edit self) -> Change? { @changes.pop_front() }
 
 pub fn Queue.next(self) -> Change? { try @changes.first() }
+
+// Nothing is queued, and the last event left the button up.
+pub spec fn Queue.is_at_rest(self) -> Bool { @changes.size == 0 and not @ends_pressed }

@@ -53,6 +53,20 @@ pub fn Pointer.holder(self) -> Id? { @hold?.id }
 
 // Queues the new events, and acts on as much input as one frame can show.
 pub fn Pointer.begin_frame(edit self, events: [Event], shown: Layout) -> Signals {
+  // Only a press on a control gives it the hold, and only the holder is told anything.
+  claim match result.activity {
+    some(it) if it.phase is :pressed => shown.control_at(it.drag.origin) == it.id
+    some(it) => (old self).holder() == it.id
+    none => true
+  }
+
+  claim @holder()
+    == if result.activity is some(it) and it.phase is :pressed | :held { some(it.id) } else { none }
+
+  claim if result.hovered is some(id) {
+    result.position is some(point) and shown.control_at(point) == id
+  }
+
   for event in events { @queue.push(event) }
 
   must_wait = @is_layout_stale and @queue.next() is some(:press(_))
@@ -98,14 +112,12 @@ fn Pointer.find_hovered(self, layout: Layout) -> Id? {
 fn Pointer.press(edit self, point: Point, shown: Layout) -> Activity? {
   @position = point
   @is_down = true
-  id = try shown.control_at(point)
-  quick_verdict = if @queue.next() is some(:release(end)) {
-    shown.control_at(end) == id
-  } else {
-    none
-  }
+  next = @queue.next()
+  @hold = shown.control_at(point).map(id => {
+    quick_verdict = if next is some(:release(end)) { shown.control_at(end) == id } else { none }
+    Hold { id, origin: point, position: point, quick_verdict }
+  })
 
-  @hold = Hold { id, origin: point, position: point, quick_verdict }
   @follow(:pressed)
 }
 
@@ -130,3 +142,10 @@ fn Pointer.follow(edit self, phase: Phase) -> Activity? {
   hold.position = position
   Activity { id: hold.id, phase, drag: Drag { origin: hold.origin, position, step } }
 }
+
+// All input has been acted on, and the button is up.
+pub spec fn Pointer.is_at_rest(self) -> Bool {
+  @queue.is_at_rest() and not @is_down and @hold is none
+}
+
+pub spec fn Pointer.may_press(self) -> Bool { not @is_layout_stale }

@@ -24,6 +24,96 @@ pub fn declare_all(edit frame: Frame<Int>, controls: [Control]) -> List<Interact
 
 fn is_active(it: Interaction) -> Bool { it != Interaction { is_hovered: it.is_hovered } }
 
-pub fn run(edit ui: Ui<Int>, events: [Event], controls: [Control]) -> Report {
-  ui.frame(events, (edit frame) => { _ = declare_all(edit frame, controls) })
+// A press and a release on a control that arrive together click that control once and no other,
+// wherever the next two frames put it and whatever else they declare.
+pub fn quick_click(
+  edit ui: Ui<Int>,
+  id: Id,
+  press: Point,
+  release: Point,
+  first: [Control],
+  second: [Control],
+) -> List<Id> {
+  proved require ui.is_at_rest() and ui.is_offering(id, press) and ui.is_offering(id, release)
+  proved require declares(first, id) and declares(second, id)
+  claim result == [id] and ui.is_at_rest()
+
+  (early, report) = run(edit ui, [:press(press), :release(release)], first)
+  if not report.needs_frame { return early }
+  (late, _) = run(edit ui, [], second)
+  early + late
+}
+
+// A new interface meets those conditions after one frame, so that rule isn't an empty one.
+pub fn first_click() -> List<Id> {
+  claim result.size == 1
+
+  button = Control {
+    scope: "panel",
+    name: "ok",
+    rect: Rect { x: 0, y: 0, width: 9, height: 9 },
+    layer: 0,
+  }
+
+  point = Point { x: 4, y: 4 }
+  var ui = Ui<Int>.new()
+  _ = ui.frame([], (edit frame) => frame.scope(button.scope, (edit inner) => {
+    inner.control(button.name, button.rect)
+  }))
+
+  quick_click(edit ui, Id.root().child("panel").child("ok"), point, point, [button], [button])
+}
+
+// After a click, nothing is clicked until there's another press.
+pub fn no_press(edit ui: Ui<Int>, event: Event?, controls: [Control]) -> List<Id> {
+  proved require ui.is_at_rest() and event is not some(:press(_))
+  claim result == [] and ui.is_at_rest()
+
+  run(edit ui, if event is some(it) { [it] } else { [] }, controls).0
+}
+
+// Runs a frame, and returns the controls that were clicked in it.
+fn run(edit ui: Ui<Int>, events: [Event], controls: [Control]) -> (List<Id>, Report) {
+  var clicked = List<Id>()
+  report = ui.frame(events, (edit frame) => { clicked = find_clicked(edit frame, controls) })
+  (clicked, report)
+}
+
+fn find_clicked(edit frame: Frame<Int>, controls: [Control]) -> List<Id> {
+  proved require frame.is_fresh()
+  claim every id: Id { frame.has_declared(id) == declares(controls, id) }
+  claim result
+    == if (old frame).clicked() is some(id) and frame.has_declared(id) { [id] } else { [] }
+
+  var clicked = List<Id>()
+  for index, each in controls {
+    invariant frame.id("").names == [""] and frame.clicked() == (old frame).clicked()
+    invariant every id: Id { frame.has_declared(id) == declares(controls[..index], id) }
+    invariant clicked
+      == if frame.clicked() is some(id) and frame.has_declared(id) { [id] } else { [] }
+
+    frame.scope(each.scope, (edit inner) => {
+      if inner.control(each.name, each.rect, each.layer).was_clicked {
+        clicked.push(inner.id(each.name))
+      }
+    })
+  }
+
+  clicked
+}
+
+spec fn declares(controls: [Control], id: Id) -> Bool {
+  any each in controls { id.names == [each.scope, each.name] }
+}
+
+// Changing the state under one name changes no other state, so their order can't matter.
+pub fn remember(edit frame: Frame<Int>, name: Str, initial: Int, value: Int) -> Int {
+  claim result == ((old frame).remembered(frame.id(name)) else initial)
+  claim every id: Id {
+    frame.remembered(id)
+      == if id == frame.id(name) { some(value) } else { (old frame).remembered(id) }
+  }
+
+  edit state = frame.remember(name, initial)
+  replace(edit state, value)
 }

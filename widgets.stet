@@ -3,6 +3,8 @@
 
 pub module
 
+must only panic explicitly
+
 import ./geometry
 import ./id as ids
 import ./input
@@ -159,6 +161,10 @@ pub fn Frame.control(edit self, name: Str, rect: Rect, layer: Int = 0) -> ignora
 
   claim @has_declared(@id(name))
 
+  // A control is only told what the pointer did to its own identity.
+  claim if result.is_hovered { @signals.hovered == @id(name) }
+  claim if result.is_held or result.was_clicked { @signals.activity?.id == @id(name) }
+
   id = @id(name)
   if not @layout.add(id, rect, layer) {
     @duplicates.push(:control(id))
@@ -207,3 +213,21 @@ pub spec fn Frame.has_told_holder(self) -> Bool {
 pub spec fn Frame.has_told_hovered(self) -> Bool {
   @signals.hovered is some(id) and @has_declared(id)
 }
+
+// All input has been acted on, and the button is up.
+pub spec fn Ui.is_at_rest(self) -> Bool { @pointer.is_at_rest() }
+
+// The next frame would give a press at this point to this control.
+pub spec fn Ui.is_offering(self, id: Id, point: Point) -> Bool {
+  @pointer.may_press() and @shown.control_at(point) == id
+}
+
+pub spec fn Frame.is_fresh(self) -> Bool {
+  @current_scope.names == [] and every id: Id { not @has_declared(id) }
+}
+
+pub spec fn Frame.clicked(self) -> Id? {
+  if @signals.activity is some(it) and it.phase is :clicked { it.id } else { none }
+}
+
+pub spec fn Frame.remembered<State: Owned + Copy>(self, id: Id) -> State? { @memory.get(id) }
