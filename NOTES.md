@@ -19,3 +19,19 @@
    use, and retired afterward.
 7. A caller that draws only when input arrives or another frame is asked for never misses input, and
    is never left showing a stale hover.
+
+## Other rules
+- A rectangle includes its left and top edges, and not the others. One whose width or height is zero
+  or less contains nothing.
+- A press while the button is already down means that a release was lost. It cancels the old hold,
+  and begins a new one.
+- A release while the button is up only moves the pointer.
+- A press before the first frame waits for that frame's layout.
+- A release that was already queued when its press was acted on is judged by the same layout as the
+  press. Any other is judged by the previous frame's.
+- After a press on the background, or a lost hold, nothing is hovered until the button is up.
+- A press on a control that vanishes in that same frame doesn't fall through to the one beneath.
+- Leaving the window doesn't end a hold, and its drag stays at the last known point.
+- A scope and a control may have the same name.
+- Another frame is needed while input is queued, and after a press, a release, a cancel, a drag that
+  moved, a lost hold, a change of hover or a layout that would change the hover.
