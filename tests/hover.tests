@@ -39,3 +39,9 @@ test "empty and enormous rectangles are both safe" {
   expect not Rect { x: least, y: least, width: most, height: most }.contains(point)
   expect Rect { x: -1, y: -1, width: most, height: most }.contains(point)
 }
+
+test "a rectangle has its left and top edges, and not the others" {
+  point = Point { x: each(0..5), y: each(0..7) }
+  is_inside = point.x is 1 | 2 and point.y is 2 | 3 | 4
+  expect Rect { x: 1, y: 2, width: 2, height: 3 }.contains(point) == is_inside
+}
