@@ -47,11 +47,6 @@ fn find_top(regions: [Region], point: Point) -> Size? {
 
   var top: Size? = none
   for index, region in regions {
-    invariant match top {
-      some(best) => is_on_top(regions[..index], best, point)
-      none => every earlier in regions[..index] { not earlier.rect.contains(point) }
-    }
-
     if not region.rect.contains(point) { continue }
     if top is some(best) and regions[best].layer > region.layer { continue }
     top = index

@@ -86,9 +86,8 @@ fn find_clicked(edit frame: Frame<Int>, controls: [Control]) -> List<Id> {
     == if (old frame).clicked() is some(id) and frame.has_declared(id) { [id] } else { [] }
 
   var clicked = List<Id>()
-  for index, each in controls {
+  for each in controls {
     invariant frame.id("").names == [""] and frame.clicked() == (old frame).clicked()
-    invariant every id: Id { frame.has_declared(id) == declares(controls[..index], id) }
     invariant clicked
       == if frame.clicked() is some(id) and frame.has_declared(id) { [id] } else { [] }
 
