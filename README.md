@@ -80,11 +80,13 @@ one of 10,000 took 7 ms.
 - A control whose identity is already in the frame is reported and stays idle, and no other control
   is reported.
 - Remembering a name returns what was stored under it, and changing that changes no other state.
-- No index or sum in the package can panic.
+- No index or sum in the package goes out of range, apart from the count of frames that a state has
+  gone unused, which is checked at run time. So is a point's range, where you make one.
 
 The rules about whole frames are proved for a `Ui<Int>` and any list of controls one scope deep
 (proved.stet).
 
 These are only tested, mostly by random sessions against a plain model: bursts of several clicks,
-slow clicks, cancels, drags, duplicate scopes, `needs_frame`, and that state is kept from frame to
-frame and retired on time.
+slow clicks, cancels, drags, which points a rectangle contains, that a queued press keeps its
+position, duplicate scopes, `needs_frame`, and that state is kept from frame to frame and retired on
+time.

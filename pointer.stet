@@ -92,6 +92,9 @@ pub fn Pointer.begin_frame(edit self, events: [Event], shown: Layout) -> Signals
 
 // Takes the hold away from a control that this frame didn't declare.
 pub fn Pointer.end_frame(edit self, declared: Layout) {
+  claim @holder()
+    == if (old self).holder() is some(id) and declared.has(id) { some(id) } else { none }
+
   if @hold is some(hold) and not declared.has(hold.id) {
     @hold = none
     @had_effect = true

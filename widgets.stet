@@ -3,6 +3,7 @@
 
 pub module
 
+// This isn't `must not panic`, since that would also bind the closures that callers pass in.
 must only panic explicitly
 
 import ./geometry
