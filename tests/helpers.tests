@@ -12,18 +12,19 @@ pub fn control(name: Str, x: Int, layer: Int = 0) -> Control {
   Control { name, rect: square(x), layer }
 }
 
-pub data Outcome { interactions: List<Interaction>, report: Report }
+pub data Outcome { interactions: List<Interaction>, pointer: Point?, report: Report }
 
 // Runs a frame that declares these controls.
 pub fn run(edit ui: Ui<Int>, events: [Event], controls: [Control]) -> Outcome {
-  var interactions = List<Interaction>()
+  var interactions = List<Interaction>(), pointer: Point? = none
   report = ui.frame(events, (edit frame) => {
+    pointer = frame.pointer()
     for each in controls {
       interactions.push(frame.control(each.name, each.rect, each.layer))
     }
   })
 
-  Outcome { interactions, report }
+  Outcome { interactions, pointer, report }
 }
 
 // An interface that has shown these controls once.
