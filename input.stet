@@ -49,3 +49,23 @@ pub fn Queue.next(self) -> Change? { try @changes.first() }
 
 // Nothing is queued, and the last event left the button up.
 pub spec fn Queue.is_at_rest(self) -> Bool { @changes.size == 0 and not @ends_pressed }
+
+// The last point of a drag so far, and whether it has ended there.
+pub spec data Progress { point: Point, is_over: Bool }
+
+pub spec fn Progress.at(point: Point) -> Progress { Progress { point, is_over: false } }
+
+// A drag follows every point up to its ending, and a second press ends it without moving it.
+pub spec fn Progress.after(self, events: [Event]) -> Progress {
+  claim if @is_over { result == self }
+
+  event = events.last() else return self
+  before = @after(events[..events.size - 1])
+  if before.is_over { return before }
+  match event {
+    :move(point) => Progress.at(point)
+    :release(point) => Progress { point, is_over: true }
+    :press(_) | :cancel => Progress { point: before.point, is_over: true }
+    :leave => before
+  }
+}

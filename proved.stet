@@ -1,6 +1,7 @@
 // Rules about several calls, each stated on a function that makes those calls. This file is only
 // here for its proofs, and the package's users can't import it.
-import ./widgets { Event, Frame, Id, Interaction, Point, Rect, Report, Ui }
+import ./input { Progress }
+import ./widgets { Drag, Event, Frame, Id, Interaction, Offset, Point, Rect, Report, Ui }
 
 pub data Control { scope: Text, name: Text, rect: Rect, layer: Int }
 
@@ -99,6 +100,64 @@ fn find_clicked(edit frame: Frame<Int>, controls: [Control]) -> List<Id> {
   }
 
   clicked
+}
+
+// One frame's input, and what that frame declares.
+pub data Turn { events: List<Event>, controls: List<Control> }
+
+// However a drag's events are split among frames, it gets to the last point that they report up to
+// its ending, and its steps add up to the way there. This returns it with the sum of those steps.
+pub fn whole_drag(edit ui: Ui<Int>, id: Id, origin: Point, first: Turn, later: [Turn]) -> Drag? {
+  proved require ui.is_at_rest() and ui.is_offering(id, origin)
+  proved require first.events.size > 0 and first.events[0] == :press(origin) and later.size > 0
+  proved require declares(first.controls, id)
+    and every turn in later { declares(turn.controls, id) }
+
+  spec start = Progress.at(origin)
+  spec end = start.after(first.events[1..] + later.flat_map(turn => turn.events)).point
+  claim result is some(it)
+    and it.origin == origin
+    and it.position == end
+    and it.step.x == end.x - origin.x
+    and it.step.y == end.y - origin.y
+
+  var whole = try run_drag(edit ui, id, first).0
+  for turn in later {
+    (found, report) = run_drag(edit ui, id, turn)
+    drag = try found
+    step = Offset { x: whole.step.x + drag.step.x, y: whole.step.y + drag.step.y }
+    whole = Drag { ..drag, step }
+    if report.holder is none { break }
+  }
+
+  whole
+}
+
+// Runs a frame, and returns the drag that this control was told of.
+fn run_drag(edit ui: Ui<Int>, id: Id, turn: Turn) -> (Drag?, Report) {
+  var drag: Drag? = none
+  report =
+    ui.frame(turn.events, (edit frame) => { drag = find_drag(edit frame, id, turn.controls) })
+  (drag, report)
+}
+
+fn find_drag(edit frame: Frame<Int>, id: Id, controls: [Control]) -> Drag? {
+  proved require frame.is_fresh()
+  claim frame.has_declared(id) == declares(controls, id)
+  claim result == if frame.has_declared(id) { (old frame).drag_of(id) } else { none }
+
+  var drag: Drag? = none
+  for each in controls {
+    invariant frame.id("").names == [""] and frame.drag_of(id) == (old frame).drag_of(id)
+    invariant drag == if frame.has_declared(id) { frame.drag_of(id) } else { none }
+
+    frame.scope(each.scope, (edit inner) => {
+      told = inner.control(each.name, each.rect, each.layer).drag
+      if inner.id(each.name) == id and told is not none { drag = told }
+    })
+  }
+
+  drag
 }
 
 spec fn declares(controls: [Control], id: Id) -> Bool {

@@ -231,4 +231,8 @@ pub spec fn Frame.clicked(self) -> Id? {
   if @signals.activity is some(it) and it.phase is :clicked { it.id } else { none }
 }
 
+internal spec fn Frame.drag_of(self, id: Id) -> Drag? {
+  if @signals.activity is some(it) and it.id == id { it.drag } else { none }
+}
+
 pub spec fn Frame.remembered<State: Owned + Copy>(self, id: Id) -> State? { @memory.get(id) }

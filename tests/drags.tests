@@ -1,5 +1,5 @@
-import widgets { Drag, Event, Interaction, Offset, Point, Ui }
-import ./helpers { Control, Outcome, at, control, run, showing }
+import widgets { Drag, Event, Interaction, Offset, Point, Rect }
+import ./helpers { Control, Outcome, at, control, run, run_until_idle, showing }
 
 fn slider() -> List<Control> { [control("slider", 0)] }
 
@@ -72,4 +72,60 @@ test "a release outside the window steps on from where the drag left it" {
 test "a cancel while the button is up doesn't hold back the moves after it" {
   frames = play([[:move(at(5)), :cancel, :move(at(20))]])
   expect frames[0].pointer == at(20) and not frames[0].report.needs_frame
+}
+
+// An event, and how many frames run before the next one arrives.
+data Arrival { event: Event, frames_after: Int } where 0 <= frames_after <= 2
+
+data Ending { origin: Point, position: Point }
+
+// Where each press's drag ends, going by the events alone.
+fn endings_of(events: [Event]) -> List<Ending> {
+  var endings = List<Ending>()
+  for index, event in events {
+    :press(origin) = event else continue
+    var position = origin
+    for later in events[index + 1..] {
+      if later is :move(point) | :release(point) { position = point }
+      if later is :press(_) | :release(_) | :cancel { break }
+    }
+
+    endings.push(Ending { origin, position })
+  }
+
+  endings
+}
+
+test "a drag ends at its last point, however its events are split" (arrivals: List<Arrival>) {
+  // This contains every point, so each press begins a drag.
+  rect = Rect { x: -(1 << 31), y: -(1 << 31), width: 1 << 32, height: 1 << 32 }
+  canvas = [Control { name: "canvas", rect }]
+
+  var ui = showing(canvas), outcomes = List<Outcome>(), events = List<Event>()
+  for arrival in arrivals {
+    events.push(arrival.event)
+    for _ in 0..arrival.frames_after {
+      outcomes.push(run(edit ui, replace(edit events, []), canvas))
+    }
+  }
+
+  outcomes.append(run_until_idle(edit ui, events, canvas))
+
+  var endings = List<Ending>(), x = 0, y = 0
+  for outcome in outcomes {
+    drag = outcome.interactions[0].drag else continue
+    if outcome.interactions[0].was_pressed {
+      (x, y) = (drag.origin.x, drag.origin.y)
+    } else {
+      _ = endings.pop()
+    }
+
+    endings.push(Ending { origin: drag.origin, position: drag.position })
+    x += drag.step.x
+    y += drag.step.y
+    expect x == drag.position.x and y == drag.position.y
+    if drag.step != Offset { x: 0, y: 0 } { expect outcome.report.needs_frame }
+  }
+
+  expect endings == endings_of(arrivals.map(arrival => arrival.event))
 }

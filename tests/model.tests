@@ -1,6 +1,6 @@
 // Runs random sessions, in which controls come, go, overlap and clash while input arrives in
 // bursts. The world is tiny, so that all of those happen often.
-import widgets { Event, Id, Interaction, Ui }
+import widgets { Drag, Event, Id, Interaction, Offset, Point, Ui }
 import ./helpers { Control, at, control, run, run_until_idle, square }
 
 type Name = a | b | c
@@ -60,6 +60,9 @@ type Model {
   holder: Text? = none,
   may_press: Bool = false,
 
+  // Each point that has been read since the latest press, beginning with its own.
+  path: List<Point> = [],
+
   // The controls that the release will be judged by, if it was waiting at the time of the press.
   judged_by: List<Control>? = none,
 }
@@ -79,14 +82,19 @@ fn Model.read_input(edit self) -> Interaction {
     if @waiting[0] is :press(_) and not may_press { return Interaction {} }
 
     event = @waiting.remove(0)
-    if event is :move(point) | :press(point) | :release(point) { @last_read = point.x }
+    if event is :press(_) { @path.clear() }
+    if event is :move(point) | :press(point) | :release(point) {
+      @last_read = point.x
+      @path.push(point)
+    }
+
     if event is :leave { @last_read = none }
     if event is :press(_) { return @press() }
     if @is_down and event is :release(_) | :cancel {
       @is_down = false
       @may_press = false
-      if event is :cancel { return Interaction { was_canceled: true } }
       @x = @last_read
+      if event is :cancel { return Interaction { was_canceled: true } }
       was_clicked = name_at(@judged_by else @previous, @x) == @holder
       return Interaction { was_released: true, was_clicked }
     }
@@ -106,7 +114,14 @@ fn Model.press(edit self) -> Interaction {
 
 fn Model.frame(edit self, turn: Turn) -> List<Interaction> {
   @waiting.extend(turn.events)
-  for_holder = @read_input()
+  before = @path.last()
+  var for_holder = @read_input()
+  if @path.last() is some(position) {
+    from = if for_holder.was_pressed { position } else { before else position }
+    step = Offset { x: position.x - from.x, y: 0 }
+    for_holder.drag = Drag { origin: @path[0], position, step }
+  }
+
   under = name_at(@previous, @x)
 
   var interactions = List<Interaction>()
@@ -127,7 +142,8 @@ test "every frame agrees with a plain model" (steps: List<Step>) {
   var ui = Ui<Int>.new(), model = Model {}
   for turn in turns_of(steps) {
     outcome = run(edit ui, turn.events, turn.controls)
-    expect outcome.interactions.map(it => Interaction { ..it, drag: none }) == model.frame(turn)
+    expect outcome.interactions == model.frame(turn)
+    expect outcome.pointer?.x == model.x
     expect outcome.report.holder == model.holder.map(name => Id.of([name]))
     expect outcome.report.duplicates.size
       == turn.controls.size - Set.of(turn.controls.map(each => each.name)).size
