@@ -1,13 +1,7 @@
 # Notes
 
 ## Open questions about the spec
-- **Which layout does a queued click land on?** If two clicks arrive together and the first opens a
-  dialog, the second could go to what was on screen when it arrived, or to the dialog. It goes to the
-  dialog, as it would have if it were slower, so nothing is pressed through a dialog.
-- **Is "the input" more than a pointer with one button?** The spec names only hover, press and
-  capture, so keys, wheels and other buttons are left to the caller.
-- **How soon is state "no longer used"?** After one whole frame without it, unless the caller asks
-  for a longer grace.
+None.
 
 ## Rules that must always hold
 1. At most one control holds the pointer, and only a press on that control gives it the hold.
@@ -19,6 +13,9 @@
    use, and retired afterward.
 7. A caller that draws only when input arrives or another frame is asked for never misses input, and
    is never left showing a stale hover.
+8. For a control that stays declared, where a drag ends doesn't depend on how its events were split
+   among frames.
+9. A drag's steps add up to the way from its origin to its position.
 
 ## Other rules
 - A rectangle includes its left and top edges, and not the others. One whose width or height is zero
@@ -26,12 +23,14 @@
 - A press while the button is already down means that a release was lost. It cancels the old hold,
   and begins a new one.
 - A release while the button is up only moves the pointer.
+- A cancel while the button is up does nothing. It gets no frame, so the moves around it are merged.
+- In the frame of a cancel, the pointer is where it was when that cancel or second press arrived, or
+  nowhere if it had left the window. The hover follows from that.
 - A press before the first frame waits for that frame's layout.
 - A release that was already queued when its press was acted on is judged by the same layout as the
   press. Any other is judged by the previous frame's.
 - After a press on the background, or a lost hold, nothing is hovered until the button is up.
 - A press on a control that vanishes in that same frame doesn't fall through to the one beneath.
-- Leaving the window doesn't end a hold, and its drag stays at the last known point.
 - A scope and a control may have the same name.
 - Another frame is needed while input is queued, and after a press, a release, a cancel, a drag that
   moved, a lost hold, a change of hover or a layout that would change the hover.

@@ -57,6 +57,9 @@ Coordinates are whole numbers, and a point's fit in 32 bits.
   control as its backdrop. To clip a control, pass the part of it that's visible.
 - **A press** gives the control under it the hold, until a release, a cancel or a frame that doesn't
   declare it. Nothing else is hovered meanwhile. A release over the holder is a click.
+- **A drag** is at the last point reported from its press up to its ending, as far as the frames have
+  got through the input. Leaving the window doesn't end it, and a second press cancels it without
+  moving it.
 - **Rapid input** is queued. A frame acts on one press, release or cancel, and moves are merged. A
   press waits one frame after a release or a cancel, to land on whatever that click changed, so a
   burst takes three frames for each click.

@@ -6,14 +6,28 @@ import ./geometry { Point }
 // without a click, and is for when the window loses the focus or a touch is interrupted.
 pub type Event = move(Point) | press(Point) | release(Point) | leave | cancel
 
+// The pointer keeps its last point when it leaves the window, since a drag stays there.
+pub data Cursor { last_point: Point, is_in_window: Bool }
+
+pub fn Cursor.at(point: Point) -> Cursor { Cursor { last_point: point, is_in_window: true } }
+
+// Before any input. Only a drag reads the point, and its press has replaced this one by then.
+pub fn Cursor.unseen() -> Cursor {
+  Cursor { last_point: Point { x: 0, y: 0 }, is_in_window: false }
+}
+
+pub fn Cursor.position(self) -> Point? {
+  if @is_in_window { @last_point } else { none }
+}
+
 // A change of the button's state, each of which gets a frame of its own.
-pub type Change = press(Point) | release(Point) | cancel
+pub type Change = press(Point) | release(Point) | cancel(Cursor)
 
 // Presses alternate with their endings. Moves aren't queued, since each change has its own position
 // and only the newest position matters after those.
 pub type Queue {
   changes: Deque<Change> = Deque(),
-  pub readonly newest_position: Point? = none,
+  pub readonly newest: Cursor = Cursor.unseen(),
   ends_pressed: Bool = false,
 }
 
@@ -21,19 +35,19 @@ pub fn Queue.new() -> Queue { Queue {} }
 
 pub fn Queue.push(edit self, event: Event) {
   match event {
-    :move(point) => @newest_position = point
-    :leave => @newest_position = none
-    :cancel => @end_press(:cancel)
+    :move(point) => @newest = Cursor.at(point)
+    :leave => @newest.is_in_window = false
+    :cancel => @end_press(:cancel(@newest))
     :press(point) => {
       // If the button is already down, its release was lost, perhaps outside the window.
-      @end_press(:cancel)
+      @end_press(:cancel(@newest))
       @changes.push_back(:press(point))
       @ends_pressed = true
-      @newest_position = point
+      @newest = Cursor.at(point)
     }
     :release(point) => {
       @end_press(:release(point))
-      @newest_position = point
+      @newest = Cursor.at(point)
     }
   }
 }

@@ -2,7 +2,7 @@
 
 import ./geometry { Point }
 import ./id { Id }
-import ./input { Event, Queue }
+import ./input { Cursor, Event, Queue }
 import ./layout { Layout }
 
 // How far the pointer moved.
@@ -33,7 +33,7 @@ type Hold {
 
 pub type Pointer {
   queue: Queue = Queue.new(),
-  position: Point? = none,
+  cursor: Cursor = Cursor.unseen(),
   is_down: Bool = false,
   hold: Hold? = none,
   pub readonly hovered: Id? = none,
@@ -71,14 +71,17 @@ pub fn Pointer.begin_frame(edit self, events: [Event], shown: Layout) -> Signals
 
   must_wait = @is_layout_stale and @queue.next() is some(:press(_))
   change = if must_wait { none } else { @queue.pop() }
-  @is_layout_stale = change is some(:release(_) | :cancel)
+  @is_layout_stale = change is some(:release(_) | :cancel(_))
 
   activity = match change {
     some(:press(point)) => @press(point, shown)
     some(:release(point)) => @release(point, shown)
-    some(:cancel) => @end_hold(:canceled)
+    some(:cancel(cursor)) => {
+      @cursor = cursor
+      @end_hold(:canceled)
+    }
     none => {
-      if not must_wait { @position = @queue.newest_position }
+      if not must_wait { @cursor = @queue.newest }
       @follow(:held)
     }
   }
@@ -87,7 +90,7 @@ pub fn Pointer.begin_frame(edit self, events: [Event], shown: Layout) -> Signals
   was_dragged = activity is some(it) and it.drag.step != Offset { x: 0, y: 0 }
   @had_effect = change is not none or was_dragged or hovered != @hovered
   @hovered = hovered
-  Signals { position: @position, hovered, activity }
+  Signals { position: @cursor.position(), hovered, activity }
 }
 
 // Takes the hold away from a control that this frame didn't declare.
@@ -108,12 +111,12 @@ pub fn Pointer.needs_frame(self, declared: Layout) -> Bool {
 
 // While the button is down, only the holder can be hovered.
 fn Pointer.find_hovered(self, layout: Layout) -> Id? {
-  id = try layout.control_at(try @position)
+  id = try layout.control_at(try @cursor.position())
   if @is_down and @holder() != id { none } else { id }
 }
 
 fn Pointer.press(edit self, point: Point, shown: Layout) -> Activity? {
-  @position = point
+  @cursor = Cursor.at(point)
   @is_down = true
   next = @queue.next()
   @hold = shown.control_at(point).map(id => {
@@ -125,7 +128,7 @@ fn Pointer.press(edit self, point: Point, shown: Layout) -> Activity? {
 }
 
 fn Pointer.release(edit self, point: Point, shown: Layout) -> Activity? {
-  @position = point
+  @cursor = Cursor.at(point)
   is_click = @hold is some(hold) and (hold.quick_verdict else (shown.control_at(point) == hold.id))
   @end_hold(if is_click { :clicked } else { :released })
 }
@@ -137,10 +140,10 @@ fn Pointer.end_hold(edit self, ending: Phase) -> Activity? {
   activity
 }
 
-// Moves the hold to where the pointer is. It stays put while the pointer is out of the window.
+// Moves the hold to the pointer's last point, even if the pointer has left the window since.
 fn Pointer.follow(edit self, phase: Phase) -> Activity? {
   edit hold = try @hold
-  position = @position else hold.position
+  position = @cursor.last_point
   step = Offset { x: position.x - hold.position.x, y: position.y - hold.position.y }
   hold.position = position
   Activity { id: hold.id, phase, drag: Drag { origin: hold.origin, position, step } }
