@@ -57,9 +57,9 @@ Coordinates are whole numbers, and a point's fit in 32 bits.
   control as its backdrop. To clip a control, pass the part of it that's visible.
 - **A press** gives the control under it the hold, until a release, a cancel or a frame that doesn't
   declare it. Nothing else is hovered meanwhile. A release over the holder is a click.
-- **A drag** is at the last point reported from its press up to its ending, as far as the frames have
-  got through the input. Leaving the window doesn't end it, and a second press cancels it without
-  moving it.
+- **A drag** is at the last point reported from its press up to its ending, as far as the frames
+  have got through the input. Leaving the window doesn't end it, and a second press cancels it
+  without moving it.
 - **Rapid input** is queued. A frame acts on one press, release or cancel, and moves are merged. A
   press waits one frame after a release or a cancel, to land on whatever that click changed, so a
   burst takes three frames for each click.
@@ -80,6 +80,10 @@ one of 10,000 took 7 ms.
   wherever the next two frames put it, as long as both declare it. This is for an interface that has
   caught up with its input, and isn't waiting for a layout. After that, an idle frame or an event
   other than a press clicks nothing.
+- However a drag's events are split among frames, each frame after its press puts it at the last
+  point reported so far, up to its ending, and its steps add up to the way there. This is for a
+  control that stays declared, and a press that's the first event since the interface caught up with
+  its input and stopped waiting for a layout.
 - A control whose identity is already in the frame is reported and stays idle, and no other control
   is reported.
 - Remembering a name returns what was stored under it, and changing that changes no other state.
@@ -90,6 +94,6 @@ The rules about whole frames are proved for a `Ui<Int>` and any list of controls
 (proved.stet).
 
 These are only tested, mostly by random sessions against a plain model: bursts of several clicks,
-slow clicks, cancels, drags, which points a rectangle contains, that a queued press keeps its
-position, duplicate scopes, `needs_frame`, and that state is kept from frame to frame and retired on
-time.
+slow clicks, cancels and where they leave the pointer and the hover, a drag whose press arrives
+behind other input, which points a rectangle contains, that a queued press keeps its position,
+duplicate scopes, `needs_frame`, and that state is kept from frame to frame and retired on time.

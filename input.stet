@@ -33,7 +33,31 @@ pub type Queue {
 
 pub fn Queue.new() -> Queue { Queue {} }
 
-pub fn Queue.push(edit self, event: Event) {
+pub fn Queue.push_all(edit self, events: [Event]) {
+  // No point of a drag is lost, whether it's under way or these events begin it.
+  claim if (old self).progress(0) is some(before) { @progress(0) == before.after(events) }
+  claim if (old self).is_at_rest() and events.first() is some(:press(point)) {
+    @next() == :press(point) and @progress(1) == Progress.at(point).after(events[1..])
+  }
+
+  for at, event in events {
+    invariant if (old self).progress(0) is some(before) {
+      @progress(0) == before.after(events[..at])
+    }
+
+    invariant if (old self).is_at_rest() and events.first() is some(:press(point)) {
+      if at == 0 {
+        @is_at_rest()
+      } else {
+        @next() == :press(point) and @progress(1) == Progress.at(point).after(events[1..at])
+      }
+    }
+
+    @push(event)
+  }
+}
+
+fn Queue.push(edit self, event: Event) {
   match event {
     :move(point) => @newest = Cursor.at(point)
     :leave => @newest.is_in_window = false
@@ -81,5 +105,15 @@ pub spec fn Progress.after(self, events: [Event]) -> Progress {
     :release(point) => Progress { point, is_over: true }
     :press(_) | :cancel => Progress { point: before.point, is_over: true }
     :leave => before
+  }
+}
+
+// How far the events so far take the drag whose ending is, or will be, queued at this index.
+pub spec fn Queue.progress(self, index: Int) -> Progress? {
+  match @changes.get(index) {
+    some(:release(point)) => Progress { point, is_over: true }
+    some(:cancel(cursor)) => Progress { point: cursor.last_point, is_over: true }
+    none if @ends_pressed and index == @changes.size => Progress.at(@newest.last_point)
+    else => none
   }
 }

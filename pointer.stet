@@ -2,7 +2,7 @@
 
 import ./geometry { Point }
 import ./id { Id }
-import ./input { Cursor, Event, Queue }
+import ./input { Cursor, Event, Progress, Queue }
 import ./layout { Layout }
 
 // How far the pointer moved.
@@ -67,7 +67,7 @@ pub fn Pointer.begin_frame(edit self, events: [Event], shown: Layout) -> Signals
     result.position is some(point) and shown.control_at(point) == id
   }
 
-  for event in events { @queue.push(event) }
+  @queue.push_all(events)
 
   must_wait = @is_layout_stale and @queue.next() is some(:press(_))
   change = if must_wait { none } else { @queue.pop() }
@@ -155,3 +155,12 @@ pub spec fn Pointer.is_at_rest(self) -> Bool {
 }
 
 pub spec fn Pointer.may_press(self) -> Bool { not @is_layout_stale }
+
+// A hold as the last frame showed it, and how far the input that has arrived takes it.
+pub spec data Course { id: Id, origin: Point, position: Point, ahead: Progress }
+
+pub spec fn Pointer.course(self) -> Course? {
+  hold = try @hold
+  ahead = try @queue.progress(0)
+  Course { id: hold.id, origin: hold.origin, position: hold.position, ahead }
+}

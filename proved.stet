@@ -1,6 +1,7 @@
 // Rules about several calls, each stated on a function that makes those calls. This file is only
 // here for its proofs, and the package's users can't import it.
 import ./input { Progress }
+import ./pointer { Course }
 import ./widgets { Drag, Event, Frame, Id, Interaction, Offset, Point, Rect, Report, Ui }
 
 pub data Control { scope: Text, name: Text, rect: Rect, layer: Int }
@@ -118,11 +119,21 @@ pub fn whole_drag(edit ui: Ui<Int>, id: Id, origin: Point, first: Turn, later: [
   claim result is some(it)
     and it.origin == origin
     and it.position == end
-    and it.step.x == end.x - origin.x
-    and it.step.y == end.y - origin.y
+    and leads(it.step, origin, end)
 
   var whole = try run_drag(edit ui, id, first).0
-  for turn in later {
+  spec var sent = first.events[1..]
+  for at, turn in later {
+    invariant sent == first.events[1..] + later[..at].flat_map(it => it.events)
+    invariant ui.course()
+      == Course { id, origin, position: whole.position, ahead: start.after(sent) }
+    invariant at == 0 or whole.position == start.after(sent).point
+    invariant whole.origin == origin and leads(whole.step, origin, whole.position)
+
+    proof split_anywhere(start, sent, turn.events)
+    spec sent = sent + turn.events
+    proof split_anywhere(start, sent, later[at + 1..].flat_map(it => it.events))
+
     (found, report) = run_drag(edit ui, id, turn)
     drag = try found
     step = Offset { x: whole.step.x + drag.step.x, y: whole.step.y + drag.step.y }
@@ -133,8 +144,40 @@ pub fn whole_drag(edit ui: Ui<Int>, id: Id, origin: Point, first: Turn, later: [
   whole
 }
 
+spec fn leads(step: Offset, from: Point, to: Point) -> Bool {
+  from.x + step.x == to.x and from.y + step.y == to.y
+}
+
+proof fn split_anywhere(start: Progress, early: [Event], late: [Event]) {
+  claim start.after(early + late) == start.after(early).after(late)
+
+  if late.size > 0 { split_anywhere(start, early, late[..late.size - 1]) }
+}
+
 // Runs a frame, and returns the drag that this control was told of.
 fn run_drag(edit ui: Ui<Int>, id: Id, turn: Turn) -> (Drag?, Report) {
+  proved require declares(turn.controls, id)
+
+  // The frame of the press shows the drag at its origin, and keeps the rest of the input.
+  claim if turn.events.first() is some(:press(origin))
+      and (old ui).is_at_rest()
+      and (old ui).is_offering(id, origin) {
+    ahead = Progress.at(origin).after(turn.events[1..])
+    result.0 == Drag { origin, position: origin, step: Offset { x: 0, y: 0 } }
+      and ui.course() == Course { id, origin, position: origin, ahead }
+  }
+
+  // Each later frame catches up with the input.
+  claim if (old ui).course() is some(before) and before.id == id {
+    ahead = before.ahead.after(turn.events)
+    result.0 is some(it)
+      and it.origin == before.origin
+      and it.position == ahead.point
+      and leads(it.step, before.position, ahead.point)
+      and (result.1.holder is none) == ahead.is_over
+      and (ahead.is_over or ui.course() == Course { ..before, position: ahead.point, ahead })
+  }
+
   var drag: Drag? = none
   report =
     ui.frame(turn.events, (edit frame) => { drag = find_drag(edit frame, id, turn.controls) })

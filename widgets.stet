@@ -223,6 +223,8 @@ pub spec fn Ui.is_offering(self, id: Id, point: Point) -> Bool {
   @pointer.may_press() and @shown.control_at(point) == id
 }
 
+internal spec fn Ui.course(self) -> pointer.Course? { @pointer.course() }
+
 pub spec fn Frame.is_fresh(self) -> Bool {
   @current_scope.names == [] and every id: Id { not @has_declared(id) }
 }
