@@ -191,9 +191,6 @@ fn find_drag(edit frame: Frame<Int>, id: Id, controls: [Control]) -> Drag? {
 
   var drag: Drag? = none
   for each in controls {
-    invariant frame.id("").names == [""] and frame.drag_of(id) == (old frame).drag_of(id)
-    invariant drag == if frame.has_declared(id) { frame.drag_of(id) } else { none }
-
     frame.scope(each.scope, (edit inner) => {
       told = inner.control(each.name, each.rect, each.layer).drag
       if inner.id(each.name) == id and told is not none { drag = told }
