@@ -27,6 +27,13 @@ test "the holder keeps the pointer wherever it goes, and a release elsewhere is 
   expect story(edit ui, [:release(at(15))], row()) == "a: released, b: hovered"
 }
 
+test "during a hold, the report's hover is the holder while the pointer is over it" {
+  var ui = showing(row())
+  expect run(edit ui, [:press(at(5))], row()).report.hovered == Id.of(["a"])
+  expect run(edit ui, [:move(at(15))], row()).report.hovered is none
+  expect run(edit ui, [:move(at(6))], row()).report.hovered == Id.of(["a"])
+}
+
 test "a press on the background can't be dragged onto a control" {
   var ui = showing(row())
   expect story(edit ui, [:press(at(50))], row()) == ""

@@ -1,5 +1,5 @@
-import widgets { Point, Rect }
-import ./helpers { at, control, hovers, run, showing }
+import widgets { Id, Point, Rect, Ui }
+import ./helpers { at, control, hovers, run, showing, square }
 
 test "the hover follows the pointer, and ends when it leaves" {
   row = [control("a", 0), control("b", 10)]
@@ -15,6 +15,27 @@ test "the highest layer wins an overlap, and then the latest declaration" {
   pile = [control("a", 0, 1), control("b", 0, 1), control("c", 0), control("d", 20, 9)]
   var ui = showing(pile)
   expect hovers(run(edit ui, [:move(at(5))], pile)) == [false, true, false, false]
+}
+
+test "any layer is above every lower one" {
+  layers = [Int.min_value(), -2, -1, 0, 1, 2, 3, Int.max_value()]
+  first = layers[each(0..8)]
+  second = layers[each(0..8)]
+  pile = [control("a", 0, first), control("b", 0, second)]
+  var ui = showing(pile)
+  expect hovers(run(edit ui, [:move(at(5))], pile)) == [first > second, first <= second]
+}
+
+test "a control with no layer is on layer 0" {
+  layer = each(0, -1)
+  var ui = Ui<Int>.new()
+  _ = ui.frame([], (edit frame) => {
+    frame.control("plain", square(0))
+    frame.control("layered", square(0), layer)
+  })
+
+  expect run(edit ui, [:move(at(5))], []).report.hovered
+    == Id.of([if layer == 0 { "layered" } else { "plain" }])
 }
 
 test "overlaps are resolved by the previous frame" {

@@ -48,3 +48,49 @@ test "a scope that fails is still closed" {
     expect frame.id("next") == Id.of(["next"])
   })
 }
+
+test "a nested scope gives way to its parent, whether it returns or fails" {
+  does_fail = each(false, true)
+  var ui = Ui<Int>.new()
+  _ = ui.frame([], (edit frame) => frame.scope("window", (edit window) => {
+    window.scope("list", (edit list) => {
+      list.scope("row", (edit _) => {
+        if does_fail { fail Broken {} }
+      }) catch _ {}
+
+      expect list.id("next") == Id.of(["window", "list", "next"])
+    })
+
+    expect window.id("next") == Id.of(["window", "next"])
+  }))
+}
+
+test "a failure closes each scope that it passes through, and no other" {
+  var ui = Ui<Int>.new()
+  _ = ui.frame([], (edit frame) => frame.scope("window", (edit window) => {
+    expect window.scope("list", (edit list) => list.scope("row", (edit _) => {
+      fail Broken {}
+    })) fails Broken {}
+
+    expect window.id("next") == Id.of(["window", "next"])
+  }))
+}
+
+test "a scope that's opened twice is reported at any depth" {
+  var ui = Ui<Int>.new()
+  report = ui.frame([], (edit frame) => frame.scope("window", (edit window) => {
+    window.scope("list", (edit list) => {
+      for name in ["row", "list", "row"] {
+        list.scope(name, (edit _) => {})
+      }
+    })
+
+    for name in ["row", "list"] {
+      window.scope(name, (edit _) => {})
+    }
+  }))
+
+  expect report.duplicates
+    == [:scope(Id.of(["window", "list", "row"])), :scope(Id.of(["window", "list"]))]
+  expect "{report.duplicates[1]}" == "the scope window/list is declared more than once"
+}

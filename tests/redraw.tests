@@ -39,3 +39,13 @@ test "a request is for one more frame" {
   expect ui.frame([], (edit frame) => frame.request_frame()).needs_frame
   expect not run(edit ui, [], []).report.needs_frame
 }
+
+test "a request counts from inside a scope" {
+  var ui = showing([])
+  report = ui.frame([], (edit frame) => {
+    frame.scope("window", (edit window) => window.scope("spinner", (edit it) => it.request_frame()))
+    frame.scope("status", (edit _) => {})
+  })
+
+  expect report.needs_frame
+}

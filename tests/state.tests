@@ -38,6 +38,23 @@ test "declaring a control keeps its state" {
   expect ui.remembered(Id.of(["a"])) == 7
 }
 
+test "declaring a control in a scope keeps its own state, and not a namesake's" {
+  var ui = Ui<Int>.new()
+  _ = ui.frame([], (edit frame) => {
+    frame.remember("a", 0) = 1
+    frame.scope("list", (edit list) => list.scope("row", (edit row) => {
+      row.remember("a", 0) = 7
+    }))
+  })
+
+  _ = ui.frame([], (edit frame) => {
+    frame.scope("list", (edit list) => list.scope("row", (edit row) => row.control("a", square(0))))
+  })
+
+  expect ui.remembered(Id.of(["list", "row", "a"])) == 7
+  expect ui.remembered(Id.of(["a"])) is none
+}
+
 test "each use restarts the grace" {
   var ui = Ui<Int>.new(grace_frames: 1)
   remember(edit ui, "a", 7)
