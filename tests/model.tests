@@ -1,77 +1,76 @@
-// Runs random sessions, in which controls come, go, overlap and clash while input arrives in
-// bursts. The world is tiny, so that all of those happen often.
-import widgets { Drag, Event, Id, Interaction, Offset, Point, Ui }
-import ./helpers { Control, at, control, run, run_until_idle, square }
+// Runs random sessions against the rules, written plainly.
+import widgets { Drag, Duplicate, Event, Id, Interaction, Offset, Point, Rect, Report, Ui }
+import ./helpers { square }
+import ./sessions { Answers, Call, Name, Step, Told, Turn, run_turn, turns_of }
 
-type Name = a | b | c
-type Spot = left | right
-type Input = move(Spot) | press(Spot) | release(Spot) | click(Spot) | leave | cancel
+data Placed { id: Id, rect: Rect, layer: Int }
 
-data Widget { name: Name, spot: Spot, is_raised: Bool }
-
-// A frame declares the widgets of the last `show`.
-type Step = send(Input) | show(List<Widget>) | frame | two_frames
-
-data Turn { events: List<Event>, controls: List<Control> }
-
-fn events_of(input: Input) -> List<Event> {
-  match input {
-    :move(spot) => [:move(at(Int(spot) * 10))]
-    :press(spot) => [:press(at(Int(spot) * 10))]
-    :release(spot) => [:release(at(Int(spot) * 10))]
-    :click(spot) => events_of(:press(spot)) + events_of(:release(spot))
-    :leave => [:leave]
-    :cancel => [:cancel]
-  }
+// A frame's calls, with each name spelled out in full.
+data Listing {
+  controls: List<Placed> = [],
+  scopes: List<Id> = [],
+  duplicates: List<Duplicate> = [],
+  has_request: Bool = false,
 }
 
-// The frames that some steps describe. Idle ones at the end let the queued input play out.
-fn turns_of(steps: [Step]) -> List<Turn> {
-  var turns = List<Turn>(), events = List<Event>()
-  var controls: List<Control> = [control("a", 0), control("b", 10)]
-  for step in steps {
-    match step {
-      :send(input) => events.append(events_of(input))
-      :show(shown) => {
-        controls = shown.first_items(4).map(it => {
-          control(it.name.name, Int(it.spot) * 10, if it.is_raised { 1 } else { 0 })
-        })
+fn Listing.add(edit self, path: [Text], calls: [Call]) {
+  for call in calls {
+    match call {
+      :control(it) => {
+        id = id_of(path, it.name)
+        if @controls.any(earlier => earlier.id == id) { @duplicates.push(:control(id)) }
+        @controls.push(Placed { id, rect: it.rect(), layer: it.layer })
       }
-      :frame | :two_frames => turns.push(Turn { events: replace(edit events, []), controls })
+      :count(_) => {}
+      :request_frame => @has_request = true
+      :scope(it) => {
+        id = id_of(path, it.name)
+        if @scopes.has(id) { @duplicates.push(:scope(id)) }
+        @scopes.push(id)
+        @add(id.names, it.calls)
+      }
     }
-
-    if step is :two_frames { turns.push(Turn { events: [], controls }) }
   }
-
-  for _ in 0..8 {
-    turns.push(Turn { events: replace(edit events, []), controls })
-  }
-
-  turns
 }
 
-// The rules, written plainly. It keeps every event, and positions are just their x.
+fn id_of(path: [Text], name: Name) -> Id { Id.of(path.map(each => each[..]) + [name.name]) }
+
+fn listing_of(calls: [Call]) -> Listing {
+  var listing = Listing {}
+  listing.add([], calls)
+  listing
+}
+
+// It keeps every event, where the package merges them.
 type Model {
   waiting: List<Event> = [],
-  previous: List<Control> = [],
-  last_read: Int? = none,
-  x: Int? = none,
+  previous: List<Placed> = [],
+  last_read: Point? = none,
+  pointer: Point? = none,
   is_down: Bool = false,
-  holder: Text? = none,
+  holder: Id? = none,
+  hovered: Id? = none,
   may_press: Bool = false,
 
   // Each point that has been read since the latest press, beginning with its own.
   path: List<Point> = [],
 
   // The controls that the release will be judged by, if it was waiting at the time of the press.
-  judged_by: List<Control>? = none,
+  judged_by: List<Placed>? = none,
 }
 
-fn name_at(controls: [Control], x: Int?) -> Text? {
-  under = List.filled_by(controls.size, index => index).filter(index => controls[index].rect.x == x)
+fn is_inside(point: Point, rect: Rect) -> Bool {
+  0 <= point.x - rect.x < rect.width and 0 <= point.y - rect.y < rect.height
+}
+
+fn id_at(controls: [Placed], pointer: Point?) -> Id? {
+  point = try pointer
+  under = List
+    .filled_by(controls.size, index => index)
+    .filter(index => is_inside(point, controls[index].rect))
   top = try under.sorted_by(index => controls[index].layer).last()
-  name = controls[top].name
-  if controls[..top].any(earlier => earlier.name == name) { none } else { name }
+  id = controls[top].id
+  if controls[..top].any(earlier => earlier.id == id) { none } else { id }
 }
 
 // Reads events up to the first that changes the button, and returns what the holder is told.
@@ -84,7 +83,7 @@ fn Model.read_input(edit self) -> Interaction {
     event = @waiting.remove(0)
     if event is :press(_) { @path.clear() }
     if event is :move(point) | :press(point) | :release(point) {
-      @last_read = point.x
+      @last_read = point
       @path.push(point)
     }
 
@@ -93,79 +92,101 @@ fn Model.read_input(edit self) -> Interaction {
     if @is_down and event is :release(_) | :cancel {
       @is_down = false
       @may_press = false
-      @x = @last_read
+      @pointer = @last_read
       if event is :cancel { return Interaction { was_canceled: true } }
-      was_clicked = name_at(@judged_by else @previous, @x) == @holder
+      was_clicked = id_at(@judged_by else @previous, @pointer) == @holder
       return Interaction { was_released: true, was_clicked }
     }
   }
 
-  @x = @last_read
+  @pointer = @last_read
   Interaction { is_held: true }
 }
 
 fn Model.press(edit self) -> Interaction {
-  @x = @last_read
+  @pointer = @last_read
   @is_down = true
-  @holder = name_at(@previous, @x)
+  @holder = id_at(@previous, @pointer)
   @judged_by = if @waiting.any(event => event is :release(_)) { @previous } else { none }
   Interaction { is_held: true, was_pressed: true }
 }
 
-fn Model.frame(edit self, turn: Turn) -> List<Interaction> {
-  @waiting.extend(turn.events)
+// What a frame would find hovered, after one that declared these controls.
+fn Model.hover_among(self, controls: [Placed]) -> Id? {
+  under = id_at(controls, @pointer)
+  if not @is_down or under == @holder { under } else { none }
+}
+
+fn Model.frame(edit self, turn: Turn) -> (List<Told>, Report) {
+  listing = listing_of(turn.calls)
+  was_down = @is_down
+  was_hovered = @hovered
   before = @path.last()
+
+  @waiting.extend(turn.events)
   var for_holder = @read_input()
   if @path.last() is some(position) {
     from = if for_holder.was_pressed { position } else { before else position }
-    step = Offset { x: position.x - from.x, y: 0 }
+    step = Offset { x: position.x - from.x, y: position.y - from.y }
     for_holder.drag = Drag { origin: @path[0], position, step }
   }
 
-  under = name_at(@previous, @x)
+  @hovered = @hover_among(@previous)
 
-  var interactions = List<Interaction>()
-  for index, each in turn.controls {
-    is_first = not turn.controls[..index].any(earlier => earlier.name == each.name)
-    is_holder = is_first and @holder == each.name
-    is_hovered = is_first and under == each.name and (is_holder or not @is_down)
-    base = if is_holder { for_holder } else { Interaction {} }
-    interactions.push(Interaction { ..base, is_hovered })
+  var told = List<Told>()
+  for each in listing.controls {
+    is_first = not told.any(earlier => earlier.id == each.id)
+    base = if is_first and @holder == each.id { for_holder } else { Interaction {} }
+    is_hovered = is_first and @hovered == each.id
+    told.push(Told { id: each.id, interaction: Interaction { ..base, is_hovered } })
   }
 
-  if not @is_down or not turn.controls.any(each => @holder == each.name) { @holder = none }
-  @previous = turn.controls
-  interactions
+  was_dragged = @holder is not none and @path.last() != before
+  was_lost = @holder is some(id) and not listing.controls.any(each => each.id == id)
+  if was_lost or not @is_down { @holder = none }
+  @previous = listing.controls
+
+  reasons = [
+    listing.has_request,
+    @waiting.any(event => event is :press(_) or (@is_down and event is :release(_) | :cancel)),
+    @is_down != was_down,
+    was_dragged,
+    was_lost,
+    @hovered != was_hovered,
+    @hover_among(listing.controls) != @hovered,
+  ]
+
+  needs_frame = reasons.has(true)
+  (told, Report { needs_frame, hovered: @hovered, holder: @holder, duplicates: listing.duplicates })
 }
 
 test "every frame agrees with a plain model" (steps: List<Step>) {
   var ui = Ui<Int>.new(), model = Model {}
   for turn in turns_of(steps) {
-    outcome = run(edit ui, turn.events, turn.controls)
-    expect outcome.interactions == model.frame(turn)
-    expect outcome.pointer?.x == model.x
-    expect outcome.report.holder == model.holder.map(name => Id.of([name]))
-    expect outcome.report.duplicates.size
-      == turn.controls.size - Set.of(turn.controls.map(each => each.name)).size
+    (answers, report) = run_turn(edit ui, turn)
+    expect (answers.controls, report) == model.frame(turn)
+    expect answers.pointer == model.pointer
   }
 }
 
 test "a control is only held, dragged or clicked after its own press" (steps: List<Step>) {
-  var ui = Ui<Int>.new(), pressed: Text? = none, dragged = 0
+  var ui = Ui<Int>.new(), pressed: Id? = none, x = 0, y = 0
   for turn in turns_of(steps) {
-    interactions = run(edit ui, turn.events, turn.controls).interactions
-    expect interactions.count(it => it.drag is not none) <= 1
+    controls = run_turn(edit ui, turn).0.controls
+    expect controls.count(each => each.interaction.drag is not none) <= 1
 
-    var still_pressed: Text? = none
-    for index, it in interactions {
-      name = turn.controls[index].name
+    var still_pressed: Id? = none
+    for each in controls {
+      it = each.interaction
       expect (it.drag is not none) == (it.is_held or it.was_released or it.was_canceled)
       drag = it.drag else continue
-      expect if it.was_pressed { pressed is none } else { pressed == name }
+      expect if it.was_pressed { pressed is none } else { pressed == each.id }
 
-      dragged = (if it.was_pressed { 0 } else { dragged }) + drag.step.x
-      expect drag.origin.x + dragged == drag.position.x
-      if it.is_held { still_pressed = name }
+      if it.was_pressed { (x, y) = (drag.origin.x, drag.origin.y) }
+      x += drag.step.x
+      y += drag.step.y
+      expect x == drag.position.x and y == drag.position.y
+      if it.is_held { still_pressed = each.id }
     }
 
     pressed = still_pressed
@@ -173,15 +194,24 @@ test "a control is only held, dragged or clicked after its own press" (steps: Li
 }
 
 test "once no frame is needed, more frames would show nothing new" (steps: List<Step>) {
-  var ui = Ui<Int>.new()
+  var ui = Ui<Int>.new(), press_count = 0
   for turn in turns_of(steps) {
-    outcome = run(edit ui, turn.events, turn.controls)
+    press_count += turn.events.count(event => event is :press(_))
+    (answers, report) = run_turn(edit ui, turn)
     var later = copy ui
-    if outcome.report.needs_frame {
-      // A caller that obeys the request does get to sleep.
-      expect run_until_idle(edit later, [], turn.controls).size <= 3 * steps.size + 3
+    if report.needs_frame {
+      // A caller that obeys the request does get to sleep, once it stops asking for frames itself.
+      calls = if listing_of(turn.calls).has_request { [] } else { turn.calls }
+      var frame_count = 1
+      while run_turn(edit later, Turn { events: [], calls }).1.needs_frame {
+        frame_count += 1
+        expect frame_count <= 3 * press_count + 3
+      }
     } else {
-      for _ in 0..3 { expect run(edit later, [], turn.controls) == outcome }
+      for _ in 0..3 {
+        (again, next_report) = run_turn(edit later, Turn { ..turn, events: [] })
+        expect Answers { ..again, counts: answers.counts } == answers and next_report == report
+      }
     }
   }
 }

@@ -1,0 +1,129 @@
+// Makes random sessions, in which controls come, go, overlap and clash while input arrives in
+// bursts. The world is tiny, so that all of those happen often.
+import widgets { Event, Frame, Id, Interaction, Point, Rect, Report, Ui }
+
+pub type Name = a | b | c
+type Bit = Int where 0 <= it <= 1
+
+data Spot { x: Bit, y: Bit }
+
+table Shape | width: Int | height: Int {
+  large     | 2          | 2
+  wide      | 2          | 1
+  tall      | 1          | 2
+  small     | 1          | 1
+  flat      | 2          | 0
+}
+
+pub data Widget { name: Name, corner: Spot, shape: Shape, layer: Int }
+
+// A failure is caught just outside the scope, after all of its calls.
+pub data Scope { name: Name, calls: List<Call>, does_fail: Bool }
+
+// `count` adds one to the state under its name.
+pub type Call = control(Widget) | count(Name) | request_frame | scope(Scope)
+
+type Input = move(Spot) | press(Spot) | release(Spot) | click(Spot) | leave | cancel
+
+// Each frame makes the calls of the one before, unless one of these changes them.
+type Change = show(List<Call>) | add(Widget) | drop_first | flip | nest(Name)
+
+pub type Step = send(Input) | send_two(Input, Input) | change(Change) | frame | two_frames
+
+pub data Turn { events: List<Event>, calls: List<Call> }
+
+// The cells aren't square, so that a step in x can't pass for one in y.
+fn Spot.point(self) -> Point { Point { x: @x * 10, y: @y * 7 } }
+
+pub fn Widget.rect(self) -> Rect {
+  Point { x, y } = @corner.point()
+  Rect { x, y, width: @shape.width * 10, height: @shape.height * 7 }
+}
+
+fn events_of(input: Input) -> List<Event> {
+  match input {
+    :move(spot) => [:move(spot.point())]
+    :press(spot) => [:press(spot.point())]
+    :release(spot) => [:release(spot.point())]
+    :click(spot) => events_of(:press(spot)) + events_of(:release(spot))
+    :leave => [:leave]
+    :cancel => [:cancel]
+  }
+}
+
+fn scope(name: Name, calls: [Call]) -> Call { :scope(Scope { name, calls, does_fail: false }) }
+
+// One control at each depth from two to none, of which two overlap.
+fn first_calls() -> List<Call> {
+  deep = Widget { name: :a, corner: Spot { x: 0, y: 0 }, shape: :wide, layer: 0 }
+  nested = Widget { name: :a, corner: Spot { x: 1, y: 0 }, shape: :tall, layer: 0 }
+  plain = Widget { name: :a, corner: Spot { x: 0, y: 1 }, shape: :small, layer: 0 }
+  [scope(:a, [scope(:b, [:control(deep)]), :control(nested)]), :control(plain)]
+}
+
+fn changed(calls: [Call], change: Change) -> List<Call> {
+  match change {
+    :show(others) => others.first_items(4)
+    :add(widget) => calls + [:control(widget)]
+    :drop_first => calls[min(1, calls.size)..]
+    :flip => calls.reversed()
+    :nest(name) => [scope(name, calls)]
+  }
+}
+
+// The frames that some steps describe. Idle ones at the end let the queued input play out.
+pub fn turns_of(steps: [Step]) -> List<Turn> {
+  var turns = List<Turn>(), events = List<Event>(), calls = first_calls()
+  for step in steps {
+    match step {
+      :send(input) => events.append(events_of(input))
+      :send_two(first, second) => events.append(events_of(first) + events_of(second))
+      :change(change) => calls = changed(calls, change)
+      :frame | :two_frames => turns.push(Turn { events: replace(edit events, []), calls })
+    }
+
+    if step is :two_frames { turns.push(Turn { events: [], calls }) }
+  }
+
+  for _ in 0..8 { turns.push(Turn { events: replace(edit events, []), calls }) }
+
+  turns
+}
+
+pub data Told { id: Id, interaction: Interaction }
+
+// What a frame's calls returned, in their order.
+pub data Answers { pointer: Point?, controls: List<Told> = [], counts: List<Int> = [] }
+
+data Broken {}
+
+pub fn run_turn(edit ui: Ui<Int>, turn: Turn) -> (Answers, Report) {
+  var answers = Answers { pointer: none }
+  report = ui.frame(turn.events, (edit frame) => {
+    answers.pointer = frame.pointer()
+    make_calls(edit frame, turn.calls, edit answers)
+  })
+
+  (answers, report)
+}
+
+fn make_calls(edit frame: Frame<Int>, calls: [Call], edit answers: Answers) {
+  for call in calls {
+    match call {
+      :control(it) => {
+        interaction = frame.control(it.name.name, it.rect(), it.layer)
+        answers.controls.push(Told { id: frame.id(it.name.name), interaction })
+      }
+      :count(name) => {
+        edit count = frame.remember(name.name, 0)
+        count += 1
+        answers.counts.push(count)
+      }
+      :request_frame => frame.request_frame()
+      :scope(it) => frame.scope(it.name.name, (edit inner) => {
+        make_calls(edit inner, it.calls, edit answers)
+        if it.does_fail { fail Broken {} }
+      }) catch _ {}
+    }
+  }
+}
