@@ -8,6 +8,7 @@ data Placed { id: Id, rect: Rect, layer: Int }
 // A frame's calls, with each name spelled out in full.
 data Listing {
   controls: List<Placed> = [],
+  counted: List<Id> = [],
   scopes: List<Id> = [],
   duplicates: List<Duplicate> = [],
   has_request: Bool = false,
@@ -21,7 +22,7 @@ fn Listing.add(edit self, path: [Text], calls: [Call]) {
         if @controls.any(earlier => earlier.id == id) { @duplicates.push(:control(id)) }
         @controls.push(Placed { id, rect: it.rect(), layer: it.layer })
       }
-      :count(_) => {}
+      :count(name) => @counted.push(id_of(path, name))
       :request_frame => @has_request = true
       :scope(it) => {
         id = id_of(path, it.name)
@@ -242,5 +243,24 @@ test "state agrees with a list of when each name was last used" (frames: List<Li
       if now - last_used[Int(name)] > grace_frames { counts[Int(name)] = none }
       expect ui.remembered(Id.of([name.name])) == counts[Int(name)]
     }
+  }
+}
+
+test "state in any scope agrees with when its identity was last used" (steps: List<Step>) {
+  grace_frames = each(0, 2)
+  var ui = Ui<Int>.new(grace_frames), counts = Map<Id, Int>(), last_used = Map<Id, Int>()
+  for now, turn in turns_of(steps) {
+    listing = listing_of(turn.calls)
+    var expected = List<Int>()
+    for id in listing.counted {
+      counts.increment(id)
+      expected.push(counts[id])
+    }
+
+    expect run_turn(edit ui, turn).0.counts == expected
+
+    for id in listing.counted + listing.controls.map(each => each.id) { last_used[id] = now }
+    counts.retain((id, _) => now - last_used[id] <= grace_frames)
+    for id, _ in last_used { expect ui.remembered(id) == counts.get(id) }
   }
 }

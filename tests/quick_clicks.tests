@@ -16,6 +16,14 @@ test "every click of a burst arrives once, and in order" (targets: List<Bool>) {
   expect clicks(run_until_idle(edit ui, events, row)) == positions
 }
 
+test "a burst of thousands of clicks loses none" {
+  row = [control("a", 0), control("b", 10)]
+  var ui = showing(row)
+  positions = List.filled_by(3_000, index => index % 3 % 2)
+  events = positions.flat_map(position => click(position * 10))
+  expect clicks(run_until_idle(edit ui, events, row)) == positions
+}
+
 test "a quick click survives its control moving or being covered" {
   var ui = showing([control("a", 0)])
   later = [control("a", each(0, 50)), control("b", each(0, 20))]

@@ -26,7 +26,7 @@ pub type Call = control(Widget) | count(Name) | request_frame | scope(Scope)
 type Input = move(Spot) | press(Spot) | release(Spot) | click(Spot) | leave | cancel
 
 // Each frame makes the calls of the one before, unless one of these changes them.
-type Change = show(List<Call>) | add(Widget) | drop_first | flip | nest(Name)
+type Change = show(List<Call>) | add(Widget) | drop_first | flip | nest(Name) | toggle_counts
 
 pub type Step = send(Input) | send_two(Input, Input) | change(Change) | frame | two_frames
 
@@ -68,7 +68,18 @@ fn changed(calls: [Call], change: Change) -> List<Call> {
     :drop_first => calls[min(1, calls.size)..]
     :flip => calls.reversed()
     :nest(name) => [scope(name, calls)]
+    :toggle_counts => toggle_counts(calls)
   }
+}
+
+// Turns each control into a count of the same name, and back, so that both meet the same state.
+fn toggle_counts(calls: [Call]) -> List<Call> {
+  calls.map(call => match call {
+    :control(it) => Call.count(it.name)
+    :count(name) => :control(Widget { name, corner: Spot { x: 0, y: 0 }, shape: :large, layer: 0 })
+    :request_frame => call
+    :scope(it) => :scope(Scope { ..it, calls: toggle_counts(it.calls) })
+  })
 }
 
 // The frames that some steps describe. Idle ones at the end let the queued input play out.
