@@ -10,5 +10,33 @@ pub data Rect { x: Int, y: Int, width: Int, height: Int }
 
 // The left and top edges are inside and the others aren't, so neighbors never share a point.
 pub fn Rect.contains(self, point: Point) -> Bool {
+  claim result == (0 <= point.x - @x < @width and 0 <= point.y - @y < @height)
+
   @x <= point.x < i128(@x) + @width and @y <= point.y < i128(@y) + @height
+}
+
+// However a rectangle is cut in two, each of its points is in exactly one part.
+pub proof fn parts_share_no_point(whole: Rect, first: Rect, second: Rect, point: Point) {
+  require first.width >= 0 and first.height >= 0 and second.width >= 0 and second.height >= 0
+  require first.x == whole.x and first.y == whole.y
+  require are_columns(whole, first, second) or are_rows(whole, first, second)
+
+  claim whole.contains(point) == (first.contains(point) or second.contains(point))
+  claim not (first.contains(point) and second.contains(point))
+}
+
+spec fn are_columns(whole: Rect, left: Rect, right: Rect) -> Bool {
+  right.x == left.x + left.width
+    and right.y == left.y
+    and left.width + right.width == whole.width
+    and left.height == whole.height
+    and right.height == whole.height
+}
+
+spec fn are_rows(whole: Rect, top: Rect, bottom: Rect) -> Bool {
+  bottom.y == top.y + top.height
+    and bottom.x == top.x
+    and top.height + bottom.height == whole.height
+    and top.width == whole.width
+    and bottom.width == whole.width
 }
