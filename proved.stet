@@ -2,29 +2,15 @@
 // here for its proofs, and the package's users can't import it.
 import ./input { Progress }
 import ./pointer { Course }
-import ./widgets { Drag, Event, Frame, Id, Interaction, Offset, Point, Rect, Report, Ui }
-
-pub data Control { scope: Text, name: Text, rect: Rect, layer: Int }
+import ./proofs/frames { Call, Control, Outcome, Scope, Turn, declares, run }
+import ./widgets { Drag, Event, Frame, Id, Offset, Point, Rect, Report, Ui }
 
 // Whatever a frame declares, at most one control has the pointer, and at most one is hovered.
-pub fn declare_all(edit frame: Frame<Int>, controls: [Control]) -> List<Interaction> {
-  claim result.count(is_active) <= 1
-  claim result.count(it => it.is_hovered) <= 1
+pub fn one_at_a_time(edit ui: Ui<Int>, turn: Turn) -> Outcome {
+  claim result.answers.active.size <= 1 and result.answers.hovered.size <= 1
 
-  var results = List<Interaction>()
-  for each in controls {
-    invariant results.count(is_active) <= (if frame.has_told_holder() { 1 } else { 0 })
-    invariant results.count(it => it.is_hovered) <= (if frame.has_told_hovered() { 1 } else { 0 })
-
-    results.push(
-      frame.scope(each.scope, (edit inner) => inner.control(each.name, each.rect, each.layer))
-    )
-  }
-
-  results
+  run(edit ui, turn.events, turn.calls)
 }
-
-fn is_active(it: Interaction) -> Bool { it != Interaction { is_hovered: it.is_hovered } }
 
 // A press and a release on a control that arrive together click that control once and no other,
 // wherever the next two frames put it and whatever else they declare.
@@ -33,86 +19,47 @@ pub fn quick_click(
   id: Id,
   press: Point,
   release: Point,
-  first: [Control],
-  second: [Control],
+  first: [Call],
+  second: [Call],
 ) -> List<Id> {
   proved require ui.is_at_rest() and ui.is_offering(id, press) and ui.is_offering(id, release)
   proved require declares(first, id) and declares(second, id)
   claim result == [id] and ui.is_at_rest()
 
-  (early, report) = run(edit ui, [:press(press), :release(release)], first)
-  if not report.needs_frame { return early }
-  (late, _) = run(edit ui, [], second)
-  early + late
+  early = run(edit ui, [:press(press), :release(release)], first)
+  if not early.report.needs_frame { return early.clicked() }
+  early.clicked() + run(edit ui, [], second).clicked()
 }
 
 // A new interface meets those conditions after one frame, so that rule isn't an empty one.
 pub fn first_click() -> List<Id> {
   claim result.size == 1
 
-  button = Control {
-    scope: "panel",
-    name: "ok",
-    rect: Rect { x: 0, y: 0, width: 9, height: 9 },
-    layer: 0,
-  }
-
+  button = Control { name: "ok", rect: Rect { x: 0, y: 0, width: 9, height: 9 }, layer: 0 }
+  calls: List<Call> = [:scope(Scope { name: "panel", calls: [:control(button)], does_fail: false })]
   point = Point { x: 4, y: 4 }
   var ui = Ui<Int>.new()
-  _ = ui.frame([], (edit frame) => frame.scope(button.scope, (edit inner) => {
+  _ = ui.frame([], (edit frame) => frame.scope("panel", (edit inner) => {
     inner.control(button.name, button.rect)
   }))
 
-  quick_click(edit ui, Id.root().child("panel").child("ok"), point, point, [button], [button])
+  quick_click(edit ui, Id.root().child("panel").child("ok"), point, point, calls, calls)
 }
 
 // After a click, nothing is clicked until there's another press.
-pub fn no_press(edit ui: Ui<Int>, event: Event?, controls: [Control]) -> List<Id> {
+pub fn no_press(edit ui: Ui<Int>, event: Event?, calls: [Call]) -> List<Id> {
   proved require ui.is_at_rest() and event is not some(:press(_))
   claim result == [] and ui.is_at_rest()
 
-  run(edit ui, if event is some(it) { [it] } else { [] }, controls).0
+  run(edit ui, if event is some(it) { [it] } else { [] }, calls).clicked()
 }
-
-// Runs a frame, and returns the controls that were clicked in it.
-fn run(edit ui: Ui<Int>, events: [Event], controls: [Control]) -> (List<Id>, Report) {
-  var clicked = List<Id>()
-  report = ui.frame(events, (edit frame) => { clicked = find_clicked(edit frame, controls) })
-  (clicked, report)
-}
-
-fn find_clicked(edit frame: Frame<Int>, controls: [Control]) -> List<Id> {
-  proved require frame.is_fresh()
-  claim every id: Id { frame.has_declared(id) == declares(controls, id) }
-  claim result
-    == if (old frame).clicked() is some(id) and frame.has_declared(id) { [id] } else { [] }
-
-  var clicked = List<Id>()
-  for each in controls {
-    invariant frame.id("").names == [""] and frame.clicked() == (old frame).clicked()
-    invariant clicked
-      == if frame.clicked() is some(id) and frame.has_declared(id) { [id] } else { [] }
-
-    frame.scope(each.scope, (edit inner) => {
-      if inner.control(each.name, each.rect, each.layer).was_clicked {
-        clicked.push(inner.id(each.name))
-      }
-    })
-  }
-
-  clicked
-}
-
-// One frame's input, and what that frame declares.
-pub data Turn { events: List<Event>, controls: List<Control> }
 
 // However a drag's events are split among frames, it gets to the last point that they report up to
 // its ending, and its steps add up to the way there. This returns it with the sum of those steps.
 pub fn whole_drag(edit ui: Ui<Int>, id: Id, origin: Point, first: Turn, later: [Turn]) -> Drag? {
   proved require ui.is_at_rest() and ui.is_offering(id, origin)
   proved require first.events.size > 0 and first.events[0] == :press(origin) and later.size > 0
-  proved require declares(first.controls, id)
-    and every turn in later { declares(turn.controls, id) }
+  proved require declares(first.calls, id) and every turn in later { declares(turn.calls, id) }
 
   spec start = Progress.at(origin)
   spec end = start.after(first.events[1..] + later.flat_map(turn => turn.events)).point
@@ -156,7 +103,7 @@ proof fn split_anywhere(start: Progress, early: [Event], late: [Event]) {
 
 // Runs a frame, and returns the drag that this control was told of.
 fn run_drag(edit ui: Ui<Int>, id: Id, turn: Turn) -> (Drag?, Report) {
-  proved require declares(turn.controls, id)
+  proved require declares(turn.calls, id)
 
   // The frame of the press shows the drag at its origin, and keeps the rest of the input.
   claim if turn.events.first() is some(:press(origin))
@@ -178,30 +125,8 @@ fn run_drag(edit ui: Ui<Int>, id: Id, turn: Turn) -> (Drag?, Report) {
       and (ahead.is_over or ui.course() == Course { ..before, position: ahead.point, ahead })
   }
 
-  var drag: Drag? = none
-  report =
-    ui.frame(turn.events, (edit frame) => { drag = find_drag(edit frame, id, turn.controls) })
-  (drag, report)
-}
-
-fn find_drag(edit frame: Frame<Int>, id: Id, controls: [Control]) -> Drag? {
-  proved require frame.is_fresh()
-  claim frame.has_declared(id) == declares(controls, id)
-  claim result == if frame.has_declared(id) { (old frame).drag_of(id) } else { none }
-
-  var drag: Drag? = none
-  for each in controls {
-    frame.scope(each.scope, (edit inner) => {
-      told = inner.control(each.name, each.rect, each.layer).drag
-      if inner.id(each.name) == id and told is not none { drag = told }
-    })
-  }
-
-  drag
-}
-
-spec fn declares(controls: [Control], id: Id) -> Bool {
-  any each in controls { id.names == [each.scope, each.name] }
+  outcome = run(edit ui, turn.events, turn.calls)
+  (outcome.drag_of(id), outcome.report)
 }
 
 // Changing the state under one name changes no other state, so their order can't matter.

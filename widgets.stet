@@ -111,9 +111,9 @@ pub fn Ui.frame(edit self, events: [Event], declare: fn(edit Frame<State>)) -> R
 
 // A frame that's being declared.
 pub unique type Frame<State: Owned> {
-  signals: Signals,
+  internal readonly signals: Signals,
   memory: Memory<State>,
-  current_scope: Id = Id.root(),
+  internal readonly current_scope: Id = Id.root(),
   scopes: Set<Id> = Set(),
   layout: Layout = Layout.new(),
   duplicates: List<Duplicate> = [],
@@ -207,14 +207,6 @@ pub spec fn Ui.holder(self) -> Id? { @pointer.holder() }
 
 pub spec fn Frame.has_declared(self, id: Id) -> Bool { @layout.has(id) }
 
-pub spec fn Frame.has_told_holder(self) -> Bool {
-  @signals.activity is some(it) and @has_declared(it.id)
-}
-
-pub spec fn Frame.has_told_hovered(self) -> Bool {
-  @signals.hovered is some(id) and @has_declared(id)
-}
-
 // All input has been acted on, and the button is up.
 pub spec fn Ui.is_at_rest(self) -> Bool { @pointer.is_at_rest() }
 
@@ -225,16 +217,6 @@ pub spec fn Ui.is_offering(self, id: Id, point: Point) -> Bool {
 
 internal spec fn Ui.course(self) -> pointer.Course? { @pointer.course() }
 
-pub spec fn Frame.is_fresh(self) -> Bool {
-  @current_scope.names == [] and every id: Id { not @has_declared(id) }
-}
-
-pub spec fn Frame.clicked(self) -> Id? {
-  if @signals.activity is some(it) and it.phase is :clicked { it.id } else { none }
-}
-
-internal spec fn Frame.drag_of(self, id: Id) -> Drag? {
-  if @signals.activity is some(it) and it.id == id { it.drag } else { none }
-}
-
 pub spec fn Frame.remembered<State: Owned + Copy>(self, id: Id) -> State? { @memory.get(id) }
+
+internal spec fn Frame.interaction(self, id: Id) -> Interaction { interaction_of(id, @signals) }

@@ -1,0 +1,101 @@
+// Runs a frame that makes any calls, in scopes of any depth, and proves what it tells them. The
+// rules in proved.stet are about frames that are run this way.
+import ../widgets { Drag, Event, Frame, Id, Interaction, Rect, Report, Ui }
+
+pub data Control { name: Text, rect: Rect, layer: Int }
+
+// If it fails, it does so after all of its calls, and the failure is caught just outside it.
+pub data Scope { name: Text, calls: List<Call>, does_fail: Bool }
+
+// Remembers a name, and stores a value under it.
+pub data Store { name: Text, value: Int }
+
+pub type Call = control(Control) | scope(Scope) | store(Store) | request_frame
+
+// One frame's input, and the calls that it makes.
+pub data Turn { events: List<Event>, calls: List<Call> }
+
+// A call, with the whole path of its name.
+pub spec type Act = control(Placed) | scope(List<Text>) | store(List<Text>, Int) | request_frame
+pub spec data Placed { names: List<Text>, rect: Rect, layer: Int }
+
+pub spec fn acts_of(path: [Text], calls: [Call]) -> [Act] {
+  calls.flat_map(call => match call {
+    :control(it) => [
+      Act.control(Placed { names: path + [it.name], rect: it.rect, layer: it.layer }),
+    ]
+    :scope(it) => [Act.scope(path + [it.name])] + acts_of(path + [it.name], it.calls)
+    :store(it) => [Act.store(path + [it.name], it.value)]
+    :request_frame => [Act.request_frame]
+  })
+}
+
+spec fn has_control(acts: [Act], id: Id) -> Bool {
+  any act in acts { act is :control(it) and it.names == id.names }
+}
+
+// Whether a frame that makes these calls declares this control.
+pub spec fn declares(calls: [Call], id: Id) -> Bool { has_control(acts_of([], calls), id) }
+
+pub data Told { id: Id, interaction: Interaction }
+
+// The controls that were hovered, and those that were told anything else.
+pub data Answers { hovered: List<Id> = [], active: List<Told> = [] }
+
+pub data Outcome { answers: Answers, report: Report }
+
+pub fn Outcome.clicked(self) -> List<Id> {
+  @answers.active.filter(it => it.interaction.was_clicked).map(it => it.id)
+}
+
+pub fn Outcome.drag_of(self, id: Id) -> Drag? {
+  (try @answers.active.first_where(it => it.id == id)).interaction.drag
+}
+
+pub fn run(edit ui: Ui<Int>, events: [Event], calls: [Call]) -> Outcome {
+  var answers = Answers {}
+  report = ui.frame(events, (edit frame) => make_calls(edit frame, calls, edit answers))
+  Outcome { answers, report }
+}
+
+data Broken {}
+
+spec fn are_right(answers: Answers, frame: Frame<Int>) -> Bool {
+  answers.hovered
+      == (if frame.signals.hovered is some(id) and frame.has_declared(id) { [id] } else { [] })
+    and answers.active
+      == if frame.signals.activity is some(it) and frame.has_declared(it.id) {
+        [Told { id: it.id, interaction: frame.interaction(it.id) }]
+      } else {
+        []
+      }
+}
+
+fn make_calls(edit frame: Frame<Int>, calls: [Call], edit answers: Answers) {
+  spec acts = acts_of((old frame).current_scope.names, calls)
+  claim frame.current_scope == old frame.current_scope and frame.signals == old frame.signals
+  claim every id: Id {
+    frame.has_declared(id) == ((old frame).has_declared(id) or has_control(acts, id))
+  }
+
+  claim if are_right(old answers, old frame) { are_right(answers, frame) }
+
+  for call in calls {
+    match call {
+      :control(it) => {
+        id = frame.id(it.name)
+        interaction = frame.control(it.name, it.rect, it.layer)
+        if interaction.is_hovered { answers.hovered.push(id) }
+        if interaction != Interaction { is_hovered: interaction.is_hovered } {
+          answers.active.push(Told { id, interaction })
+        }
+      }
+      :scope(it) => frame.scope(it.name, (edit inner) => {
+        make_calls(edit inner, it.calls, edit answers)
+        if it.does_fail { fail Broken {} }
+      }) catch _ {}
+      :store(it) => frame.remember(it.name, 0) = it.value
+      :request_frame => frame.request_frame()
+    }
+  }
+}
