@@ -2,7 +2,7 @@
 // here for its proofs, and the package's users can't import it.
 import ./input { Progress }
 import ./pointer { Course }
-import ./proofs/frames { Call, Control, Outcome, Scope, Turn, declares, run }
+import ./proofs/frames { Call, Control, Outcome, Scope, Turn, declares, run, stored }
 import ./widgets { Drag, Event, Frame, Id, Offset, Point, Rect, Report, Ui }
 
 // Whatever a frame declares, at most one control has the pointer, and at most one is hovered.
@@ -139,4 +139,34 @@ pub fn remember(edit frame: Frame<Int>, name: Str, initial: Int, value: Int) -> 
 
   edit state = frame.remember(name, initial)
   replace(edit state, value)
+}
+
+// In any session, an identity has the value that was last stored under it, until it has gone unused
+// for more than `grace_frames` frames in a row. Input, other state and order make no difference.
+pub fn state_at_end(grace_frames: Size, turns: [Turn], id: Id) -> Int? {
+  claim result == expected_state(grace_frames, turns, id)
+
+  var ui = Ui<Int>.new(grace_frames)
+  for at, turn in turns {
+    invariant ui.grace_frames == grace_frames
+    invariant ui.remembered(id) == expected_state(grace_frames, turns[..at], id)
+    invariant ui.remembered(id) is none or ui.memory.age(id) == unused_for(turns[..at], id) + 1
+
+    _ = run(edit ui, turn.events, turn.calls)
+  }
+
+  ui.remembered(id)
+}
+
+spec fn expected_state(grace_frames: Int, turns: [Turn], id: Id) -> Int? {
+  turn = turns.last() else return none
+  if unused_for(turns, id) > grace_frames { return none }
+  stored(turn.calls, id) else expected_state(grace_frames, turns[..turns.size - 1], id)
+}
+
+// How many of the last frames neither remembered this identity nor declared a control with it.
+spec fn unused_for(turns: [Turn], id: Id) -> Int {
+  turn = turns.last() else return 0
+  if stored(turn.calls, id) is not none or declares(turn.calls, id) { return 0 }
+  unused_for(turns[..turns.size - 1], id) + 1
 }

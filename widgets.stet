@@ -72,8 +72,8 @@ pub data Report {
 pub type Ui<State: Owned> {
   pointer: Pointer,
   shown: Layout,
-  memory: Memory<State>,
-  grace_frames: Size,
+  internal readonly memory: Memory<State>,
+  internal readonly grace_frames: Size,
 }
 
 // State is retired at the end of the first frame that doesn't use it, unless `grace_frames` lets it
@@ -112,7 +112,7 @@ pub fn Ui.frame(edit self, events: [Event], declare: fn(edit Frame<State>)) -> R
 // A frame that's being declared.
 pub unique type Frame<State: Owned> {
   internal readonly signals: Signals,
-  memory: Memory<State>,
+  internal readonly memory: Memory<State>,
   internal readonly current_scope: Id = Id.root(),
   scopes: Set<Id> = Set(),
   layout: Layout = Layout.new(),

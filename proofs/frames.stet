@@ -37,6 +37,19 @@ spec fn has_control(acts: [Act], id: Id) -> Bool {
 // Whether a frame that makes these calls declares this control.
 pub spec fn declares(calls: [Call], id: Id) -> Bool { has_control(acts_of([], calls), id) }
 
+spec fn last_stored(acts: [Act], id: Id) -> Int? {
+  acts
+    .filter_map(act => if act is :store(names, value) and names == id.names {
+      some(value)
+    } else {
+      none
+    })
+    .last()
+}
+
+// The value that a frame that makes these calls last stores under this identity.
+pub spec fn stored(calls: [Call], id: Id) -> Int? { last_stored(acts_of([], calls), id) }
+
 pub data Told { id: Id, interaction: Interaction }
 
 // The controls that were hovered, and those that were told anything else.
@@ -71,31 +84,60 @@ spec fn are_right(answers: Answers, frame: Frame<Int>) -> Bool {
       }
 }
 
-fn make_calls(edit frame: Frame<Int>, calls: [Call], edit answers: Answers) {
-  spec acts = acts_of((old frame).current_scope.names, calls)
-  claim frame.current_scope == old frame.current_scope and frame.signals == old frame.signals
-  claim every id: Id {
-    frame.has_declared(id) == ((old frame).has_declared(id) or has_control(acts, id))
+// A store changes its own state alone, and a control only counts as using its own.
+spec fn has_kept(before: Frame<Int>, after: Frame<Int>, acts: [Act], id: Id) -> Bool {
+  if last_stored(acts, id) is some(value) {
+    return after.remembered(id) == value and after.memory.age(id) == 0
   }
 
+  is_used =
+    has_control(acts, id) and not before.has_declared(id) and before.remembered(id) is not none
+  after.remembered(id) == before.remembered(id)
+    and after.memory.age(id) == if is_used { some(0) } else { before.memory.age(id) }
+}
+
+// What these acts do to a frame.
+spec fn has_made(before: Frame<Int>, after: Frame<Int>, acts: [Act]) -> Bool {
+  after.current_scope == before.current_scope
+    and after.signals == before.signals
+    and (every id: Id {
+      after.has_declared(id) == (before.has_declared(id) or has_control(acts, id))
+    })
+    and (every id: Id { has_kept(before, after, acts, id) })
+}
+
+fn make_calls(edit frame: Frame<Int>, calls: [Call], edit answers: Answers) {
+  spec path = (old frame).current_scope.names
+  claim has_made(old frame, frame, acts_of(path, calls))
   claim if are_right(old answers, old frame) { are_right(answers, frame) }
 
-  for call in calls {
-    match call {
-      :control(it) => {
-        id = frame.id(it.name)
-        interaction = frame.control(it.name, it.rect, it.layer)
-        if interaction.is_hovered { answers.hovered.push(id) }
-        if interaction != Interaction { is_hovered: interaction.is_hovered } {
-          answers.active.push(Told { id, interaction })
-        }
+  for at, call in calls {
+    invariant has_made(old frame, frame, acts_of(path, calls[..at]))
+    invariant if are_right(old answers, old frame) { are_right(answers, frame) }
+
+    prove acts_of(path, calls[..at + 1]) == acts_of(path, calls[..at]) + acts_of(path, [call])
+    make_call(edit frame, call, edit answers)
+  }
+}
+
+fn make_call(edit frame: Frame<Int>, call: Call, edit answers: Answers) {
+  claim has_made(old frame, frame, acts_of((old frame).current_scope.names, [call]))
+  claim if are_right(old answers, old frame) { are_right(answers, frame) }
+
+  match call {
+    :control(it) => {
+      id = frame.id(it.name)
+      interaction = frame.control(it.name, it.rect, it.layer)
+      if interaction.is_hovered { answers.hovered.push(id) }
+      if interaction != Interaction { is_hovered: interaction.is_hovered } {
+        answers.active.push(Told { id, interaction })
       }
-      :scope(it) => frame.scope(it.name, (edit inner) => {
-        make_calls(edit inner, it.calls, edit answers)
-        if it.does_fail { fail Broken {} }
-      }) catch _ {}
-      :store(it) => frame.remember(it.name, 0) = it.value
-      :request_frame => frame.request_frame()
     }
+    :scope(it) => frame.scope(it.name, (edit inner) => {
+      make_calls(edit inner, it.calls, edit answers)
+      if it.does_fail { fail Broken {} }
+    }) catch _ {}
+    :store(it) => frame.remember(it.name, 0) = it.value
+    :request_frame => frame.request_frame()
   }
 }
