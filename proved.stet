@@ -2,14 +2,30 @@
 // here for its proofs, and the package's users can't import it.
 import ./input { Progress }
 import ./pointer { Course }
-import ./proofs/frames { Call, Control, Outcome, Scope, Turn, declares, run, stored }
-import ./widgets { Drag, Event, Frame, Id, Offset, Point, Rect, Report, Ui }
+import ./proofs/frames {
+  Call, Control, Outcome, Scope, Turn, acts_of, count_controls, count_scopes, declares, run, stored,
+}
+import ./widgets { Drag, Duplicate, Event, Frame, Id, Offset, Point, Rect, Report, Ui }
 
 // Whatever a frame declares, at most one control has the pointer, and at most one is hovered.
 pub fn one_at_a_time(edit ui: Ui<Int>, turn: Turn) -> Outcome {
   claim result.answers.active.size <= 1 and result.answers.hovered.size <= 1
 
   run(edit ui, turn.events, turn.calls)
+}
+
+// A control or a scope is reported each time that a frame repeats it, and nothing else is.
+pub fn duplicates(edit ui: Ui<Int>, turn: Turn) -> List<Duplicate> {
+  spec acts = acts_of([], turn.calls)
+  claim every id: Id {
+    result.count_of(:control(id)) == max(count_controls(acts, id) - 1, 0)
+  }
+
+  claim every id: Id {
+    result.count_of(:scope(id)) == max(count_scopes(acts, id) - 1, 0)
+  }
+
+  run(edit ui, turn.events, turn.calls).report.duplicates
 }
 
 // A press and a release on a control that arrive together click that control once and no other,

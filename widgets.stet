@@ -114,9 +114,9 @@ pub unique type Frame<State: Owned> {
   internal readonly signals: Signals,
   internal readonly memory: Memory<State>,
   internal readonly current_scope: Id = Id.root(),
-  scopes: Set<Id> = Set(),
+  internal readonly scopes: Set<Id> = Set(),
   layout: Layout = Layout.new(),
-  duplicates: List<Duplicate> = [],
+  internal readonly duplicates: List<Duplicate> = [],
   wants_another: Bool = false,
 }
 

@@ -96,6 +96,29 @@ spec fn has_kept(before: Frame<Int>, after: Frame<Int>, acts: [Act], id: Id) -> 
     and after.memory.age(id) == if is_used { some(0) } else { before.memory.age(id) }
 }
 
+pub spec fn count_controls(acts: [Act], id: Id) -> Int {
+  acts.count(act => act is :control(it) and it.names == id.names)
+}
+
+pub spec fn count_scopes(acts: [Act], id: Id) -> Int {
+  acts.count(act => act is :scope(names) and names == id.names)
+}
+
+// Each declaration is either the first of its identity or is reported.
+spec fn has_reported(before: Frame<Int>, after: Frame<Int>, acts: [Act], id: Id) -> Bool {
+  controls_seen(after, id) == controls_seen(before, id) + count_controls(acts, id)
+    and scopes_seen(after, id) == scopes_seen(before, id) + count_scopes(acts, id)
+    and after.scopes.has(id) == (before.scopes.has(id) or count_scopes(acts, id) > 0)
+}
+
+spec fn controls_seen(frame: Frame<Int>, id: Id) -> Int {
+  frame.duplicates.count_of(:control(id)) + if frame.has_declared(id) { 1 } else { 0 }
+}
+
+spec fn scopes_seen(frame: Frame<Int>, id: Id) -> Int {
+  frame.duplicates.count_of(:scope(id)) + if frame.scopes.has(id) { 1 } else { 0 }
+}
+
 // What these acts do to a frame.
 spec fn has_made(before: Frame<Int>, after: Frame<Int>, acts: [Act]) -> Bool {
   after.current_scope == before.current_scope
@@ -104,6 +127,7 @@ spec fn has_made(before: Frame<Int>, after: Frame<Int>, acts: [Act]) -> Bool {
       after.has_declared(id) == (before.has_declared(id) or has_control(acts, id))
     })
     and (every id: Id { has_kept(before, after, acts, id) })
+    and (every id: Id { has_reported(before, after, acts, id) })
 }
 
 fn make_calls(edit frame: Frame<Int>, calls: [Call], edit answers: Answers) {
