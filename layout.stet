@@ -7,7 +7,7 @@ import ./id { Id }
 pub data Region { owner: Id?, rect: Rect, layer: Int }
 
 // The regions are in the order of their declarations.
-pub type Layout { regions: List<Region> = [], declared: Set<Id> = Set() }
+pub type Layout { internal readonly regions: List<Region> = [], declared: Set<Id> = Set() }
 
 pub fn Layout.new() -> Layout { Layout {} }
 

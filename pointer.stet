@@ -34,7 +34,7 @@ type Hold {
 pub type Pointer {
   queue: Queue = Queue.new(),
   cursor: Cursor = Cursor.unseen(),
-  is_down: Bool = false,
+  pub readonly is_down: Bool = false,
   hold: Hold? = none,
   pub readonly hovered: Id? = none,
 

@@ -3,13 +3,54 @@
 import ./input { Progress }
 import ./pointer { Course }
 import ./proofs/frames {
-  Call, Control, Outcome, Scope, Turn, acts_of, count_controls, count_scopes, declares, run, stored,
+  Call, Control, Outcome, Scope, Turn, acts_of, controls_of, count_controls, count_scopes, declares,
+  run, stored,
 }
+import ./proofs/overlaps { finds_the_top, is_on_top }
 import ./widgets { Drag, Duplicate, Event, Frame, Id, Offset, Point, Rect, Report, Ui }
 
 // Whatever a frame declares, at most one control has the pointer, and at most one is hovered.
 pub fn one_at_a_time(edit ui: Ui<Int>, turn: Turn) -> Outcome {
   claim result.answers.active.size <= 1 and result.answers.hovered.size <= 1
+
+  run(edit ui, turn.events, turn.calls)
+}
+
+// After a frame, the pointer finds a control just where that frame's declarations put it on top.
+pub fn control_after(edit ui: Ui<Int>, turn: Turn, point: Point) -> Id? {
+  spec controls = controls_of(acts_of([], turn.calls))
+  claim every id: Id { (result == id) == is_on_top(controls, id, point) }
+
+  _ = run(edit ui, turn.events, turn.calls)
+  prove every id: Id {
+    (ui.shown.control_at(point) == id) == is_on_top(controls, id, point)
+  } by {
+    finds_the_top(ui.shown, controls, id, point)
+  }
+
+  ui.shown.control_at(point)
+}
+
+// Only the control that the previous frame put on top is hovered or pressed.
+pub fn only_the_top(edit ui: Ui<Int>, previous: Turn, turn: Turn, id: Id) -> Outcome {
+  spec controls = controls_of(acts_of([], previous.calls))
+  spec is_under_pointer = result.pointer is some(point) and is_on_top(controls, id, point)
+  claim if result.report.hovered == id { is_under_pointer }
+  claim if is_under_pointer and (not ui.is_down() or result.report.holder == id) {
+    result.report.hovered == id
+  }
+
+  claim result.answers.hovered.has(id) == (result.report.hovered == id and declares(turn.calls, id))
+  claim every told in result.answers.active {
+    if told.id == id and told.interaction.was_pressed { is_under_pointer }
+  }
+
+  _ = run(edit ui, previous.events, previous.calls)
+  prove every point: Point {
+    (ui.shown.control_at(point) == id) == is_on_top(controls, id, point)
+  } by {
+    finds_the_top(ui.shown, controls, id, point)
+  }
 
   run(edit ui, turn.events, turn.calls)
 }

@@ -71,7 +71,7 @@ pub data Report {
 // Everything that lasts from one frame to the next. State is the type of what controls remember.
 pub type Ui<State: Owned> {
   pointer: Pointer,
-  shown: Layout,
+  internal readonly shown: Layout,
   internal readonly memory: Memory<State>,
   internal readonly grace_frames: Size,
 }
@@ -115,7 +115,7 @@ pub unique type Frame<State: Owned> {
   internal readonly memory: Memory<State>,
   internal readonly current_scope: Id = Id.root(),
   internal readonly scopes: Set<Id> = Set(),
-  layout: Layout = Layout.new(),
+  internal readonly layout: Layout = Layout.new(),
   internal readonly duplicates: List<Duplicate> = [],
   wants_another: Bool = false,
 }
@@ -206,6 +206,8 @@ fn interaction_of(id: Id, signals: Signals) -> Interaction {
 pub spec fn Ui.holder(self) -> Id? { @pointer.holder() }
 
 pub spec fn Frame.has_declared(self, id: Id) -> Bool { @layout.has(id) }
+
+internal spec fn Ui.is_down(self) -> Bool { @pointer.is_down }
 
 // All input has been acted on, and the button is up.
 pub spec fn Ui.is_at_rest(self) -> Bool { @pointer.is_at_rest() }

@@ -1,6 +1,7 @@
 // Runs a frame that makes any calls, in scopes of any depth, and proves what it tells them. The
 // rules in proved.stet are about frames that are run this way.
-import ../widgets { Drag, Event, Frame, Id, Interaction, Rect, Report, Ui }
+import ./overlaps { Placed, shows }
+import ../widgets { Drag, Event, Frame, Id, Interaction, Point, Rect, Report, Ui }
 
 pub data Control { name: Text, rect: Rect, layer: Int }
 
@@ -17,7 +18,6 @@ pub data Turn { events: List<Event>, calls: List<Call> }
 
 // A call, with the whole path of its name.
 pub spec type Act = control(Placed) | scope(List<Text>) | store(List<Text>, Int) | request_frame
-pub spec data Placed { names: List<Text>, rect: Rect, layer: Int }
 
 pub spec fn acts_of(path: [Text], calls: [Call]) -> [Act] {
   calls.flat_map(call => match call {
@@ -28,6 +28,10 @@ pub spec fn acts_of(path: [Text], calls: [Call]) -> [Act] {
     :store(it) => [Act.store(path + [it.name], it.value)]
     :request_frame => [Act.request_frame]
   })
+}
+
+pub spec fn controls_of(acts: [Act]) -> [Placed] {
+  acts.filter_map(act => if act is :control(it) { some(it) } else { none })
 }
 
 spec fn has_control(acts: [Act], id: Id) -> Bool {
@@ -55,7 +59,7 @@ pub data Told { id: Id, interaction: Interaction }
 // The controls that were hovered, and those that were told anything else.
 pub data Answers { hovered: List<Id> = [], active: List<Told> = [] }
 
-pub data Outcome { answers: Answers, report: Report }
+pub data Outcome { pointer: Point?, answers: Answers, report: Report }
 
 pub fn Outcome.clicked(self) -> List<Id> {
   @answers.active.filter(it => it.interaction.was_clicked).map(it => it.id)
@@ -66,9 +70,13 @@ pub fn Outcome.drag_of(self, id: Id) -> Drag? {
 }
 
 pub fn run(edit ui: Ui<Int>, events: [Event], calls: [Call]) -> Outcome {
-  var answers = Answers {}
-  report = ui.frame(events, (edit frame) => make_calls(edit frame, calls, edit answers))
-  Outcome { answers, report }
+  var pointer: Point? = none, answers = Answers {}
+  report = ui.frame(events, (edit frame) => {
+    pointer = frame.pointer()
+    make_calls(edit frame, calls, edit answers)
+  })
+
+  Outcome { pointer, answers, report }
 }
 
 data Broken {}
@@ -128,6 +136,9 @@ spec fn has_made(before: Frame<Int>, after: Frame<Int>, acts: [Act]) -> Bool {
     })
     and (every id: Id { has_kept(before, after, acts, id) })
     and (every id: Id { has_reported(before, after, acts, id) })
+    and (every earlier: List<Placed> {
+      if shows(before.layout, earlier) { shows(after.layout, earlier + controls_of(acts)) }
+    })
 }
 
 fn make_calls(edit frame: Frame<Int>, calls: [Call], edit answers: Answers) {
