@@ -1,6 +1,7 @@
 // Input that has arrived, and that no frame has acted on yet.
 
 import ./geometry { Point }
+import ./proofs/strokes { Stroke, position_of, strokes_of }
 
 // `leave` says that the pointer has left the window, which doesn't end a hold. `cancel` ends one
 // without a click, and is for when the window loses the focus or a touch is interrupted.
@@ -29,6 +30,9 @@ pub type Queue {
   changes: Deque<Change> = Deque(),
   pub readonly newest: Cursor = Cursor.unseen(),
   ends_pressed: Bool = false,
+
+  // Every event so far. Only proofs read this, and it isn't stored.
+  pub readonly received: ProofOnly<List<Event>> = proof_only([]),
 }
 
 pub fn Queue.new() -> Queue { Queue {} }
@@ -40,7 +44,12 @@ pub fn Queue.push_all(edit self, events: [Event]) {
     @next() == :press(point) and @progress(1) == Progress.at(point).after(events[1..])
   }
 
+  claim @received == old @received + events
+  claim if (old self).is_valid() { @is_valid() and @taken() == (old self).taken() }
+
   for at, event in events {
+    invariant @received == old @received + events[..at]
+    invariant if (old self).is_valid() { @is_valid() and @taken() == (old self).taken() }
     invariant if (old self).progress(0) is some(before) {
       @progress(0) == before.after(events[..at])
     }
@@ -58,6 +67,9 @@ pub fn Queue.push_all(edit self, events: [Event]) {
 }
 
 fn Queue.push(edit self, event: Event) {
+  claim if (old self).is_valid() { @is_valid() and @taken() == (old self).taken() }
+
+  @received = proof_only(@received + [event])
   match event {
     :move(point) => @newest = Cursor.at(point)
     :leave => @newest.is_in_window = false
@@ -81,9 +93,39 @@ fn Queue.end_press(edit self, ending: Change) {
   @ends_pressed = false
 }
 
-pub fn Queue.pop(edit self) -> Change? { @changes.pop_front() }
+pub fn Queue.pop(edit self) -> Change? {
+  claim if (old self).is_valid() { @is_valid() }
+
+  @changes.pop_front()
+}
 
 pub fn Queue.next(self) -> Change? { try @changes.first() }
+
+// The queue holds the presses and endings of the events so far, apart from those that were taken.
+pub spec fn Queue.is_valid(self) -> Bool {
+  strokes = strokes_of(@received)
+  @newest.position() == position_of(@received)
+    and @ends_pressed == (strokes.last() is some(it) and it.ending is none)
+    and (not @ends_pressed or strokes.last()?.point == @newest.last_point)
+    and @taken() >= 0
+    and every index in 0..@changes.size { is_change(@changes[index], strokes, @taken() + index) }
+}
+
+// How many presses and endings have left the queue.
+pub spec fn Queue.taken(self) -> Int {
+  2 * strokes_of(@received).size - (if @ends_pressed { 1 } else { 0 }) - @changes.size
+}
+
+// Each stroke makes two changes, which are its press and its ending.
+spec fn is_change(change: Change, strokes: [Stroke], number: Int) -> Bool {
+  stroke = strokes.get(number / 2) else return false
+  match change {
+    :press(point) => number % 2 == 0 and point == stroke.origin
+    :release(point) => number % 2 == 1 and stroke.ending == :released and point == stroke.point
+    :cancel(cursor) =>
+      number % 2 == 1 and stroke.ending == :canceled and cursor.last_point == stroke.point
+  }
+}
 
 // Nothing is queued, and the last event left the button up.
 pub spec fn Queue.is_at_rest(self) -> Bool { @changes.size == 0 and not @ends_pressed }

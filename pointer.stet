@@ -4,6 +4,7 @@ import ./geometry { Point }
 import ./id { Id }
 import ./input { Cursor, Event, Progress, Queue }
 import ./layout { Layout }
+import ./proofs/strokes { Stroke, strokes_of }
 
 // How far the pointer moved.
 pub data Offset { x: Int, y: Int }
@@ -66,6 +67,9 @@ pub fn Pointer.begin_frame(edit self, events: [Event], shown: Layout) -> Signals
   claim if result.hovered is some(id) {
     result.position is some(point) and shown.control_at(point) == id
   }
+
+  claim @received() == (old self).received() + events
+  claim if (old self).is_valid() { @is_valid() }
 
   @queue.push_all(events)
 
@@ -147,6 +151,19 @@ fn Pointer.follow(edit self, phase: Phase) -> Activity? {
   step = Offset { x: position.x - hold.position.x, y: position.y - hold.position.y }
   hold.position = position
   Activity { id: hold.id, phase, drag: Drag { origin: hold.origin, position, step } }
+}
+
+pub spec fn Pointer.received(self) -> [Event] { @queue.received }
+
+// How many strokes the frames have played to their ending.
+pub spec fn Pointer.finished(self) -> Int { @queue.taken() / 2 }
+
+// The stroke that the frames are playing, or else the one that they'll play next.
+pub spec fn Pointer.stroke(self) -> Stroke? { strokes_of(@received()).get(@finished()) }
+
+// The button is down from the frame of a stroke's press to that of its ending, and so is any hold.
+pub spec fn Pointer.is_valid(self) -> Bool {
+  @queue.is_valid() and @is_down == (@queue.taken() % 2 == 1) and (@hold is none or @is_down)
 }
 
 // All input has been acted on, and the button is up.

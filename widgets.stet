@@ -75,6 +75,8 @@ pub type Ui<State: Owned> {
   internal readonly memory: Memory<State>,
   internal readonly grace_frames: Size,
 }
+  // No press, release or cancel is lost, repeated or put out of order.
+  claim @pointer.is_valid()
 
 // State is retired at the end of the first frame that doesn't use it, unless `grace_frames` lets it
 // sit out that many frames in a row.

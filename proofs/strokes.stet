@@ -1,0 +1,48 @@
+// What a list of events means, going by the events alone, with no queue and no frames.
+import ../geometry { Point }
+import ../input { Event }
+
+pub spec type Ending = released | canceled
+
+// A press, the last point reported since, and how it ended, if it has.
+pub spec data Stroke { origin: Point, point: Point, ending: Ending? }
+
+// There's a stroke for each press, in their order.
+pub spec fn strokes_of(events: [Event]) -> [Stroke] {
+  claim result.size == events.count(event => event is :press(_))
+  claim every index in 0..result.size - 1 { result[index].ending is not none }
+
+  event = events.last() else return []
+  before = strokes_of(events[..events.size - 1])
+  continued = if before.last() is some(it) {
+    before.with_item_at(before.size - 1, it.after(event))
+  } else {
+    before
+  }
+
+  if event is :press(point) {
+    continued + [Stroke { origin: point, point, ending: none }]
+  } else {
+    continued
+  }
+}
+
+// A stroke follows every point up to its ending, and a second press ends it without moving it.
+spec fn Stroke.after(self, event: Event) -> Stroke {
+  if @ending is not none { return self }
+  match event {
+    :move(point) => Stroke { ..self, point }
+    :release(point) => Stroke { ..self, point, ending: :released }
+    :press(_) | :cancel => Stroke { ..self, ending: :canceled }
+    :leave => self
+  }
+}
+
+// Where the pointer is, unless it has left the window or hasn't been seen.
+pub spec fn position_of(events: [Event]) -> Point? {
+  match try events.last() {
+    :move(point) | :press(point) | :release(point) => point
+    :leave => none
+    :cancel => position_of(events[..events.size - 1])
+  }
+}
