@@ -38,29 +38,12 @@ pub type Queue {
 pub fn Queue.new() -> Queue { Queue {} }
 
 pub fn Queue.push_all(edit self, events: [Event]) {
-  // No point of a drag is lost, whether it's under way or these events begin it.
-  claim if (old self).progress(0) is some(before) { @progress(0) == before.after(events) }
-  claim if (old self).is_at_rest() and events.first() is some(:press(point)) {
-    @next() == :press(point) and @progress(1) == Progress.at(point).after(events[1..])
-  }
-
   claim @received == old @received + events
   claim if (old self).is_valid() { @is_valid() and @taken() == (old self).taken() }
 
   for at, event in events {
     invariant @received == old @received + events[..at]
     invariant if (old self).is_valid() { @is_valid() and @taken() == (old self).taken() }
-    invariant if (old self).progress(0) is some(before) {
-      @progress(0) == before.after(events[..at])
-    }
-
-    invariant if (old self).is_at_rest() and events.first() is some(:press(point)) {
-      if at == 0 {
-        @is_at_rest()
-      } else {
-        @next() == :press(point) and @progress(1) == Progress.at(point).after(events[1..at])
-      }
-    }
 
     @push(event)
   }
@@ -129,33 +112,3 @@ spec fn is_change(change: Change, strokes: [Stroke], number: Int) -> Bool {
 
 // Nothing is queued, and the last event left the button up.
 pub spec fn Queue.is_at_rest(self) -> Bool { @changes.size == 0 and not @ends_pressed }
-
-// The last point of a drag so far, and whether it has ended there.
-pub spec data Progress { point: Point, is_over: Bool }
-
-pub spec fn Progress.at(point: Point) -> Progress { Progress { point, is_over: false } }
-
-// A drag follows every point up to its ending, and a second press ends it without moving it.
-pub spec fn Progress.after(self, events: [Event]) -> Progress {
-  claim if @is_over { result == self }
-
-  event = events.last() else return self
-  before = @after(events[..events.size - 1])
-  if before.is_over { return before }
-  match event {
-    :move(point) => Progress.at(point)
-    :release(point) => Progress { point, is_over: true }
-    :press(_) | :cancel => Progress { point: before.point, is_over: true }
-    :leave => before
-  }
-}
-
-// How far the events so far take the drag whose ending is, or will be, queued at this index.
-pub spec fn Queue.progress(self, index: Int) -> Progress? {
-  match @changes.get(index) {
-    some(:release(point)) => Progress { point, is_over: true }
-    some(:cancel(cursor)) => Progress { point: cursor.last_point, is_over: true }
-    none if @ends_pressed and index == @changes.size => Progress.at(@newest.last_point)
-    else => none
-  }
-}

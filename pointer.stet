@@ -2,7 +2,7 @@
 
 import ./geometry { Point }
 import ./id { Id }
-import ./input { Cursor, Event, Progress, Queue }
+import ./input { Cursor, Event, Queue }
 import ./layout { Layout }
 import ./proofs/strokes { Stroke, strokes_of }
 
@@ -21,7 +21,7 @@ pub data Activity { id: Id, phase: Phase, drag: Drag }
 // depend on their order.
 pub data Signals { position: Point?, hovered: Id?, activity: Activity? }
 
-type Hold {
+pub data Hold {
   id: Id,
   origin: Point,
   position: Point,
@@ -36,7 +36,7 @@ pub type Pointer {
   queue: Queue = Queue.new(),
   cursor: Cursor = Cursor.unseen(),
   pub readonly is_down: Bool = false,
-  hold: Hold? = none,
+  pub readonly hold: Hold? = none,
   pub readonly hovered: Id? = none,
 
   // The frame that reports a click may be declared partly before the caller reacts to it. So a
@@ -68,8 +68,15 @@ pub fn Pointer.begin_frame(edit self, events: [Event], shown: Layout) -> Signals
     result.position is some(point) and shown.control_at(point) == id
   }
 
+  // What the holder is told depends on the strokes, and not on how their events arrived.
+  spec play = (old self).next_play(events, shown)
   claim @received() == (old self).received() + events
-  claim if (old self).is_valid() { @is_valid() }
+  claim if (old self).is_valid() {
+    @is_valid()
+      and @has_played(old self, play)
+      and @hold == play.hold
+      and result.activity == play.activity
+  }
 
   @queue.push_all(events)
 
@@ -158,8 +165,11 @@ pub spec fn Pointer.received(self) -> [Event] { @queue.received }
 // How many strokes the frames have played to their ending.
 pub spec fn Pointer.finished(self) -> Int { @queue.taken() / 2 }
 
-// The stroke that the frames are playing, or else the one that they'll play next.
-pub spec fn Pointer.stroke(self) -> Stroke? { strokes_of(@received()).get(@finished()) }
+// The stroke that the frames are playing, or else the one that they'll play next, as far as
+// these further events take it.
+pub spec fn Pointer.next_stroke(self, events: [Event]) -> Stroke? {
+  strokes_of(@received() + events).get(@finished())
+}
 
 // The button is down from the frame of a stroke's press to that of its ending, and so is any hold.
 pub spec fn Pointer.is_valid(self) -> Bool {
@@ -173,11 +183,63 @@ pub spec fn Pointer.is_at_rest(self) -> Bool {
 
 pub spec fn Pointer.may_press(self) -> Bool { not @is_layout_stale }
 
-// A hold as the last frame showed it, and how far the input that has arrived takes it.
-pub spec data Course { id: Id, origin: Point, position: Point, ahead: Progress }
+// What a frame does with the strokes, before it finds out which controls are declared.
+pub spec data Play {
+  activity: Activity? = none,
+  hold: Hold? = none,
+  is_down: Bool = false,
+  has_ended: Bool = false,
+}
 
-pub spec fn Pointer.course(self) -> Course? {
-  hold = try @hold
-  ahead = try @queue.progress(0)
-  Course { id: hold.id, origin: hold.origin, position: hold.position, ahead }
+// A stroke begins only once the one before it has ended, and the layout has caught up.
+pub spec fn Pointer.next_play(self, events: [Event], shown: Layout) -> Play {
+  stroke = @next_stroke(events) else return Play {}
+  if @is_down { return continued(@hold, stroke, shown) }
+  if @may_press() { begun(stroke, shown) } else { Play {} }
+}
+
+// A stroke's first frame gives it to the control at its origin.
+spec fn begun(stroke: Stroke, shown: Layout) -> Play {
+  origin = stroke.origin
+  id = shown.control_at(origin) else return Play { is_down: true }
+  quick_verdict = if stroke.ending == :released {
+    some(shown.control_at(stroke.point) == id)
+  } else {
+    none
+  }
+
+  drag = Drag { origin, position: origin, step: Offset { x: 0, y: 0 } }
+  Play {
+    activity: Activity { id, phase: :pressed, drag },
+    hold: Hold { id, origin, position: origin, quick_verdict },
+    is_down: true,
+  }
+}
+
+// Each later frame catches up with the stroke.
+spec fn continued(before: Hold?, stroke: Stroke, shown: Layout) -> Play {
+  has_ended = stroke.ending is not none
+  hold = before else return Play { is_down: not has_ended, has_ended }
+  position = stroke.point
+  is_over_holder = hold.quick_verdict else (shown.control_at(position) == hold.id)
+  phase: Phase = match stroke.ending {
+    none => :held
+    some(:released) => if is_over_holder { :clicked } else { :released }
+    some(:canceled) => :canceled
+  }
+
+  step = Offset { x: position.x - hold.position.x, y: position.y - hold.position.y }
+  activity = Activity { id: hold.id, phase, drag: Drag { origin: hold.origin, position, step } }
+  if has_ended {
+    Play { activity, has_ended }
+  } else {
+    Play { activity, hold: Hold { ..hold, position }, is_down: true }
+  }
+}
+
+// This has moved on from `before` by that play, apart from its hold.
+pub spec fn Pointer.has_played(self, before: Pointer, play: Play) -> Bool {
+  @is_down == play.is_down
+    and @may_press() != play.has_ended
+    and @finished() == before.finished() + if play.has_ended { 1 } else { 0 }
 }

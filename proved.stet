@@ -1,12 +1,11 @@
 // Rules about several calls, each stated on a function that makes those calls. This file is only
 // here for its proofs, and the package's users can't import it.
-import ./input { Progress }
-import ./pointer { Course }
 import ./proofs/frames {
   Call, Control, Outcome, Scope, Turn, acts_of, controls_of, count_controls, count_scopes, declares,
   run, stored,
 }
 import ./proofs/overlaps { finds_the_top, is_on_top }
+import ./proofs/strokes { stays_put }
 import ./widgets { Drag, Duplicate, Event, Frame, Id, Offset, Point, Rect, Report, Ui }
 
 // Whatever a frame declares, at most one control has the pointer, and at most one is hovered.
@@ -36,7 +35,7 @@ pub fn only_the_top(edit ui: Ui<Int>, previous: Turn, turn: Turn, id: Id) -> Out
   spec controls = controls_of(acts_of([], previous.calls))
   spec is_under_pointer = result.pointer is some(point) and is_on_top(controls, id, point)
   claim if result.report.hovered == id { is_under_pointer }
-  claim if is_under_pointer and (not ui.is_down() or result.report.holder == id) {
+  claim if is_under_pointer and (not ui.pointer.is_down or result.report.holder == id) {
     result.report.hovered == id
   }
 
@@ -111,38 +110,51 @@ pub fn no_press(edit ui: Ui<Int>, event: Event?, calls: [Call]) -> List<Id> {
   run(edit ui, if event is some(it) { [it] } else { [] }, calls).clicked()
 }
 
+// A frame with these events would act on a press on this control. That press may have arrived long
+// before, behind any other input.
+spec fn is_pressed_next(ui: Ui<Int>, id: Id, events: [Event]) -> Bool {
+  not ui.pointer.is_down
+    and ui.pointer.next_stroke(events) is some(it)
+    and ui.is_offering(id, it.origin)
+}
+
+spec fn events_of(turns: [Turn]) -> [Event] { turns.flat_map(turn => turn.events) }
+
 // However a drag's events are split among frames, it gets to the last point that they report up to
 // its ending, and its steps add up to the way there. This returns it with the sum of those steps.
-pub fn whole_drag(edit ui: Ui<Int>, id: Id, origin: Point, first: Turn, later: [Turn]) -> Drag? {
-  proved require ui.is_at_rest() and ui.is_offering(id, origin)
-  proved require first.events.size > 0 and first.events[0] == :press(origin) and later.size > 0
+pub fn whole_drag(edit ui: Ui<Int>, id: Id, first: Turn, later: [Turn]) -> Drag? {
+  proved require is_pressed_next(ui, id, first.events) and later.size > 0
   proved require declares(first.calls, id) and every turn in later { declares(turn.calls, id) }
 
-  spec start = Progress.at(origin)
-  spec end = start.after(first.events[1..] + later.flat_map(turn => turn.events)).point
-  claim result is some(it)
-    and it.origin == origin
-    and it.position == end
-    and leads(it.step, origin, end)
+  claim (old ui).pointer.next_stroke(first.events + events_of(later)) is some(stroke)
+    and result is some(it)
+    and it.origin == stroke.origin
+    and it.position == stroke.point
+    and leads(it.step, stroke.origin, stroke.point)
 
-  var whole = try run_drag(edit ui, id, first).0
-  spec var sent = first.events[1..]
+  spec number = ui.pointer.finished()
+  var whole = try run(edit ui, first.events, first.calls).drag_of(id)
   for at, turn in later {
-    invariant sent == first.events[1..] + later[..at].flat_map(it => it.events)
-    invariant ui.course()
-      == Course { id, origin, position: whole.position, ahead: start.after(sent) }
-    invariant at == 0 or whole.position == start.after(sent).point
-    invariant whole.origin == origin and leads(whole.step, origin, whole.position)
+    invariant ui.pointer.received()
+      == (old ui).pointer.received() + first.events + events_of(later[..at])
+    invariant ui.pointer.finished() == number
+    invariant ui.pointer.hold is some(hold)
+      and hold.id == id
+      and hold.origin == whole.origin
+      and hold.position == whole.position
+    invariant ui.pointer.next_stroke([]) is some(stroke)
+      and stroke.origin == whole.origin
+      and (at == 0 or stroke.point == whole.position)
+    invariant leads(whole.step, whole.origin, whole.position)
 
-    proof split_anywhere(start, sent, turn.events)
-    spec sent = sent + turn.events
-    proof split_anywhere(start, sent, later[at + 1..].flat_map(it => it.events))
+    proof stays_put(ui.pointer.received(), turn.events, number)
+    outcome = run(edit ui, turn.events, turn.calls)
+    proof stays_put(ui.pointer.received(), events_of(later[at + 1..]), number)
 
-    (found, report) = run_drag(edit ui, id, turn)
-    drag = try found
+    drag = try outcome.drag_of(id)
     step = Offset { x: whole.step.x + drag.step.x, y: whole.step.y + drag.step.y }
     whole = Drag { ..drag, step }
-    if report.holder is none { break }
+    if outcome.report.holder is none { break }
   }
 
   whole
@@ -150,40 +162,6 @@ pub fn whole_drag(edit ui: Ui<Int>, id: Id, origin: Point, first: Turn, later: [
 
 spec fn leads(step: Offset, from: Point, to: Point) -> Bool {
   from.x + step.x == to.x and from.y + step.y == to.y
-}
-
-proof fn split_anywhere(start: Progress, early: [Event], late: [Event]) {
-  claim start.after(early + late) == start.after(early).after(late)
-
-  if late.size > 0 { split_anywhere(start, early, late[..late.size - 1]) }
-}
-
-// Runs a frame, and returns the drag that this control was told of.
-fn run_drag(edit ui: Ui<Int>, id: Id, turn: Turn) -> (Drag?, Report) {
-  proved require declares(turn.calls, id)
-
-  // The frame of the press shows the drag at its origin, and keeps the rest of the input.
-  claim if turn.events.first() is some(:press(origin))
-      and (old ui).is_at_rest()
-      and (old ui).is_offering(id, origin) {
-    ahead = Progress.at(origin).after(turn.events[1..])
-    result.0 == Drag { origin, position: origin, step: Offset { x: 0, y: 0 } }
-      and ui.course() == Course { id, origin, position: origin, ahead }
-  }
-
-  // Each later frame catches up with the input.
-  claim if (old ui).course() is some(before) and before.id == id {
-    ahead = before.ahead.after(turn.events)
-    result.0 is some(it)
-      and it.origin == before.origin
-      and it.position == ahead.point
-      and leads(it.step, before.position, ahead.point)
-      and (result.1.holder is none) == ahead.is_over
-      and (ahead.is_over or ui.course() == Course { ..before, position: ahead.point, ahead })
-  }
-
-  outcome = run(edit ui, turn.events, turn.calls)
-  (outcome.drag_of(id), outcome.report)
 }
 
 // Changing the state under one name changes no other state, so their order can't matter.

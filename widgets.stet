@@ -70,7 +70,7 @@ pub data Report {
 
 // Everything that lasts from one frame to the next. State is the type of what controls remember.
 pub type Ui<State: Owned> {
-  pointer: Pointer,
+  internal readonly pointer: Pointer,
   internal readonly shown: Layout,
   internal readonly memory: Memory<State>,
   internal readonly grace_frames: Size,
@@ -209,8 +209,6 @@ pub spec fn Ui.holder(self) -> Id? { @pointer.holder() }
 
 pub spec fn Frame.has_declared(self, id: Id) -> Bool { @layout.has(id) }
 
-internal spec fn Ui.is_down(self) -> Bool { @pointer.is_down }
-
 // All input has been acted on, and the button is up.
 pub spec fn Ui.is_at_rest(self) -> Bool { @pointer.is_at_rest() }
 
@@ -218,8 +216,6 @@ pub spec fn Ui.is_at_rest(self) -> Bool { @pointer.is_at_rest() }
 pub spec fn Ui.is_offering(self, id: Id, point: Point) -> Bool {
   @pointer.may_press() and @shown.control_at(point) == id
 }
-
-internal spec fn Ui.course(self) -> pointer.Course? { @pointer.course() }
 
 pub spec fn Frame.remembered<State: Owned + Copy>(self, id: Id) -> State? { @memory.get(id) }
 

@@ -70,6 +70,28 @@ pub fn Outcome.drag_of(self, id: Id) -> Drag? {
 }
 
 pub fn run(edit ui: Ui<Int>, events: [Event], calls: [Call]) -> Outcome {
+  spec play = (old ui).pointer.next_play(events, old ui.shown)
+  spec told = if play.activity is some(it) and declares(calls, it.id) { some(it) } else { none }
+
+  claim ui.pointer.received() == (old ui).pointer.received() + events
+  claim ui.pointer.has_played(old ui.pointer, play)
+  claim ui.pointer.hold == if told is none { none } else { play.hold }
+  claim result.report.holder == ui.pointer.hold?.id
+  claim result.clicked() == if told is some(it) and it.phase is :clicked { [it.id] } else { [] }
+  claim every id: Id {
+    result.drag_of(id) == if told?.id == id { told?.drag } else { none }
+  }
+
+  claim shows(ui.shown, controls_of(acts_of([], calls)))
+
+  spec under = if result.pointer is some(point) { (old ui).shown.control_at(point) } else { none }
+  claim result.report.hovered == if play.is_down and play.hold?.id != under { none } else { under }
+  claim result.answers.hovered
+    == if result.report.hovered is some(id) and declares(calls, id) { [id] } else { [] }
+  claim every it in result.answers.active {
+    if it.interaction.was_pressed { under == it.id }
+  }
+
   var pointer: Point? = none, answers = Answers {}
   report = ui.frame(events, (edit frame) => {
     pointer = frame.pointer()

@@ -46,3 +46,14 @@ pub spec fn position_of(events: [Event]) -> Point? {
     :cancel => position_of(events[..events.size - 1])
   }
 }
+
+// Later events never change a stroke's origin, or a stroke that has ended.
+pub proof fn stays_put(early: [Event], late: [Event], number: Int) {
+  claim if strokes_of(early).get(number) is some(before) {
+    strokes_of(early + late).get(number) is some(after)
+      and after.origin == before.origin
+      and (before.ending is none or after == before)
+  }
+
+  if late.size > 0 { stays_put(early, late[..late.size - 1], number) }
+}
