@@ -4,7 +4,7 @@ import ./proofs/frames {
   Call, Control, Outcome, Scope, Turn, acts_of, controls_of, count_controls, count_scopes, declares,
   run, stored,
 }
-import ./proofs/overlaps { finds_the_top, is_on_top }
+import ./proofs/overlaps { finds_the_top, is_on_top, shows }
 import ./proofs/strokes { stays_put }
 import ./widgets { Drag, Duplicate, Event, Frame, Id, Offset, Point, Rect, Report, Ui }
 
@@ -119,6 +119,57 @@ spec fn is_pressed_next(ui: Ui<Int>, id: Id, events: [Event]) -> Bool {
 }
 
 spec fn events_of(turns: [Turn]) -> [Event] { turns.flat_map(turn => turn.events) }
+
+// A press on a control that stays declared makes one click if it's released over that control, and
+// otherwise none, however many frames the hold lasts. `last` is any frame up to that of its ending.
+pub fn any_click(edit ui: Ui<Int>, id: Id, first: Turn, middle: [Turn], last: Turn) -> List<Id> {
+  spec so_far = first.events + events_of(middle)
+  proved require is_pressed_next(ui, id, first.events)
+  proved require middle.size == 0 or ui.pointer.next_stroke(so_far)?.ending is none
+  proved require declares(first.calls, id)
+    and declares(last.calls, id)
+    and every turn in middle { declares(turn.calls, id) }
+
+  // A release that came in time for the frame of its press is judged by the same layout, and any
+  // other by the previous frame's.
+  claim (old ui).pointer.next_stroke(so_far + last.events) is some(stroke) and {
+    is_over_control = if (old ui).pointer.next_stroke(first.events)?.ending is not none {
+      (old ui).is_offering(id, stroke.point)
+    } else {
+      is_on_top(controls_of(acts_of([], (middle.last() else first).calls)), id, stroke.point)
+    }
+
+    result == (if stroke.ending == :released and is_over_control { [id] } else { [] })
+      and ui.holder() == if stroke.ending is none { some(id) } else { none }
+  }
+
+  spec number = ui.pointer.finished()
+  proof stays_put(ui.pointer.received() + first.events, events_of(middle), number)
+  var clicked = run(edit ui, first.events, first.calls).clicked()
+  spec verdict = ui.pointer.hold?.quick_verdict
+  for at, turn in middle {
+    invariant ui.pointer.received()
+      == (old ui).pointer.received() + first.events + events_of(middle[..at])
+    invariant ui.pointer.finished() == number and clicked == []
+    invariant ui.pointer.hold is some(hold) and hold.id == id and hold.quick_verdict == verdict
+    invariant shows(ui.shown, controls_of(acts_of([], (middle[..at].last() else first).calls)))
+
+    proof stays_put(ui.pointer.received() + turn.events, events_of(middle[at + 1..]), number)
+    clicked.append(run(edit ui, turn.events, turn.calls).clicked())
+  }
+
+  proof stays_put(ui.pointer.received(), last.events, number)
+  proof if ui.pointer.next_stroke(last.events) is some(stroke) {
+    finds_the_top(
+      ui.shown,
+      controls_of(acts_of([], (middle.last() else first).calls)),
+      id,
+      stroke.point,
+    )
+  }
+
+  clicked + run(edit ui, last.events, last.calls).clicked()
+}
 
 // However a drag's events are split among frames, it gets to the last point that they report up to
 // its ending, and its steps add up to the way there. This returns it with the sum of those steps.
