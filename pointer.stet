@@ -4,7 +4,7 @@ import ./geometry { Point }
 import ./id { Id }
 import ./input { Cursor, Event, Queue }
 import ./layout { Layout }
-import ./proofs/strokes { Stroke, strokes_of }
+import ./proofs/strokes { Stroke, position_of, strokes_of }
 
 // How far the pointer moved.
 pub data Offset { x: Int, y: Int }
@@ -76,6 +76,11 @@ pub fn Pointer.begin_frame(edit self, events: [Event], shown: Layout) -> Signals
       and @has_played(old self, play)
       and @hold == play.hold
       and result.activity == play.activity
+  }
+
+  // The pointer trails the real one only in the frame of a change, or while a press waits.
+  claim if (old self).is_valid() and @is_down == old @is_down and not @is_behind() {
+    result.position == position_of(@received())
   }
 
   @queue.push_all(events)
@@ -169,6 +174,11 @@ pub spec fn Pointer.finished(self) -> Int { @queue.taken() / 2 }
 // these further events take it.
 pub spec fn Pointer.next_stroke(self, events: [Event]) -> Stroke? {
   strokes_of(@received() + events).get(@finished())
+}
+
+// A press or an ending has arrived that no frame has acted on.
+pub spec fn Pointer.is_behind(self) -> Bool {
+  @next_stroke([]) is some(it) and (not @is_down or it.ending is not none)
 }
 
 // The button is down from the frame of a stroke's press to that of its ending, and so is any hold.

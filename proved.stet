@@ -2,10 +2,10 @@
 // here for its proofs, and the package's users can't import it.
 import ./proofs/frames {
   Call, Control, Outcome, Scope, Turn, acts_of, controls_of, count_controls, count_scopes, declares,
-  run, stored,
+  has_request, run, stored,
 }
-import ./proofs/overlaps { finds_the_top, is_on_top, shows }
-import ./proofs/strokes { stays_put }
+import ./proofs/overlaps { find_alike, finds_the_top, is_on_top, shows }
+import ./proofs/strokes { position_of, stays_put, strokes_of }
 import ./widgets { Drag, Duplicate, Event, Frame, Id, Offset, Point, Rect, Report, Ui }
 
 // Whatever a frame declares, at most one control has the pointer, and at most one is hovered.
@@ -213,6 +213,62 @@ pub fn whole_drag(edit ui: Ui<Int>, id: Id, first: Turn, later: [Turn]) -> Drag?
 
 spec fn leads(step: Offset, from: Point, to: Point) -> Bool {
   from.x + step.x == to.x and from.y + step.y == to.y
+}
+
+// A frame that needs no other has shown all the input so far, and the hover that its own controls
+// call for.
+pub fn safe_to_sleep(edit ui: Ui<Int>, turn: Turn, id: Id) -> Report {
+  spec controls = controls_of(acts_of([], turn.calls))
+  spec events = (old ui).pointer.received() + turn.events
+  spec strokes = strokes_of(events)
+  spec is_down = strokes.last() is some(it) and it.ending is none
+  claim if not result.needs_frame {
+    not has_request(turn.calls)
+      and ui.pointer.is_down == is_down
+      and ui.pointer.finished() == strokes.size - (if is_down { 1 } else { 0 })
+      and (ui.pointer.hold is none or ui.pointer.hold?.position == strokes.last()?.point)
+      and (result.hovered == id)
+        == (position_of(events) is some(point)
+          and is_on_top(controls, id, point)
+          and (not is_down or result.holder == id))
+  }
+
+  report = run(edit ui, turn.events, turn.calls).report
+  proof if position_of(ui.pointer.received()) is some(point) {
+    finds_the_top(ui.shown, controls, id, point)
+  }
+
+  report
+}
+
+// Once the input stops and the calls stay the same, three frames for each press that's still to be
+// played, and three more, are enough. The last of them needs no other.
+pub fn gets_to_sleep(edit ui: Ui<Int>, calls: [Call], frame_count: Size) -> Report {
+  proved require not has_request(calls) and frame_count >= 3 * strokes_left(ui)
+  claim not result.needs_frame
+
+  for done in 0..frame_count {
+    invariant not ui.pointer.is_behind() or frames_left(ui) <= frame_count - done
+
+    _ = run(edit ui, [], calls)
+  }
+
+  _ = run(edit ui, [], calls)
+  spec settled = ui.shown
+  _ = run(edit ui, [], calls)
+  proof find_alike(settled, ui.shown, controls_of(acts_of([], calls)))
+  report = run(edit ui, [], calls).report
+  proof find_alike(settled, ui.shown, controls_of(acts_of([], calls)))
+  report
+}
+
+spec fn strokes_left(ui: Ui<Int>) -> Int {
+  strokes_of(ui.pointer.received()).size - ui.pointer.finished()
+}
+
+// Each stroke takes a frame to wait for the layout, one for its press and one for its ending.
+spec fn frames_left(ui: Ui<Int>) -> Int {
+  3 * strokes_left(ui) - if ui.pointer.is_down { 2 } else if ui.pointer.may_press() { 1 } else { 0 }
 }
 
 // Changing the state under one name changes no other state, so their order can't matter.

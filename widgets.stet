@@ -119,7 +119,7 @@ pub unique type Frame<State: Owned> {
   internal readonly scopes: Set<Id> = Set(),
   internal readonly layout: Layout = Layout.new(),
   internal readonly duplicates: List<Duplicate> = [],
-  wants_another: Bool = false,
+  internal readonly wants_another: Bool = false,
 }
 
 // Where the pointer is in this frame, which trails the real one while input is queued.

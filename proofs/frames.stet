@@ -1,7 +1,9 @@
 // Runs a frame that makes any calls, in scopes of any depth, and proves what it tells them. The
 // rules in proved.stet are about frames that are run this way.
 import ./overlaps { Placed, shows }
-import ../widgets { Drag, Event, Frame, Id, Interaction, Point, Rect, Report, Ui }
+import ./strokes { position_of }
+import ../layout { Layout }
+import ../widgets { Drag, Event, Frame, Id, Interaction, Offset, Point, Rect, Report, Ui }
 
 pub data Control { name: Text, rect: Rect, layer: Int }
 
@@ -40,6 +42,8 @@ spec fn has_control(acts: [Act], id: Id) -> Bool {
 
 // Whether a frame that makes these calls declares this control.
 pub spec fn declares(calls: [Call], id: Id) -> Bool { has_control(acts_of([], calls), id) }
+
+pub spec fn has_request(calls: [Call]) -> Bool { acts_of([], calls).has(:request_frame) }
 
 spec fn last_stored(acts: [Act], id: Id) -> Int? {
   acts
@@ -84,13 +88,30 @@ pub fn run(edit ui: Ui<Int>, events: [Event], calls: [Call]) -> Outcome {
 
   claim shows(ui.shown, controls_of(acts_of([], calls)))
 
-  spec under = if result.pointer is some(point) { (old ui).shown.control_at(point) } else { none }
-  claim result.report.hovered == if play.is_down and play.hold?.id != under { none } else { under }
+  spec under = control_under(result.pointer, old ui.shown)
+  claim result.report.hovered == hover_of(under, play.is_down, play.hold?.id)
+  claim result.report.hovered == ui.pointer.hovered
   claim result.answers.hovered
     == if result.report.hovered is some(id) and declares(calls, id) { [id] } else { [] }
   claim every it in result.answers.active {
     if it.interaction.was_pressed { under == it.id }
   }
+
+  spec has_changed = play.is_down != old ui.pointer.is_down
+  claim has_changed
+    or ui.pointer.is_behind()
+    or result.pointer == position_of(ui.pointer.received())
+
+  // These are all the reasons for another frame.
+  claim result.report.needs_frame
+    == (has_request(calls)
+      or ui.pointer.is_behind()
+      or has_changed
+      or (play.activity is some(it) and it.drag.step != Offset { x: 0, y: 0 })
+      or ui.pointer.hold != play.hold
+      or result.report.hovered != old ui.pointer.hovered
+      or result.report.hovered
+        != hover_of(control_under(result.pointer, ui.shown), play.is_down, ui.holder()))
 
   var pointer: Point? = none, answers = Answers {}
   report = ui.frame(events, (edit frame) => {
@@ -99,6 +120,12 @@ pub fn run(edit ui: Ui<Int>, events: [Event], calls: [Call]) -> Outcome {
   })
 
   Outcome { pointer, answers, report }
+}
+
+spec fn control_under(pointer: Point?, layout: Layout) -> Id? { layout.control_at(try pointer) }
+
+spec fn hover_of(under: Id?, is_down: Bool, holder: Id?) -> Id? {
+  if is_down and holder != under { none } else { under }
 }
 
 data Broken {}
@@ -153,6 +180,7 @@ spec fn scopes_seen(frame: Frame<Int>, id: Id) -> Int {
 spec fn has_made(before: Frame<Int>, after: Frame<Int>, acts: [Act]) -> Bool {
   after.current_scope == before.current_scope
     and after.signals == before.signals
+    and after.wants_another == (before.wants_another or acts.has(:request_frame))
     and (every id: Id {
       after.has_declared(id) == (before.has_declared(id) or has_control(acts, id))
     })
