@@ -1,11 +1,12 @@
 // Rules about several calls, each stated on a function that makes those calls. This file is only
 // here for its proofs, and the package's users can't import it.
+import ./layout { Layout }
 import ./proofs/frames {
   Call, Control, Outcome, Scope, Turn, acts_of, controls_of, count_controls, count_scopes, declares,
   has_request, run, stored,
 }
 import ./proofs/overlaps { find_alike, finds_the_top, is_on_top, shows }
-import ./proofs/strokes { position_of, stays_put, strokes_of }
+import ./proofs/strokes { Stroke, position_of, stays_put, strokes_of }
 import ./widgets { Drag, Duplicate, Event, Frame, Id, Offset, Point, Rect, Report, Ui }
 
 // Whatever a frame declares, at most one control has the pointer, and at most one is hovered.
@@ -118,6 +119,15 @@ spec fn is_pressed_next(ui: Ui<Int>, id: Id, events: [Event]) -> Bool {
     and ui.is_offering(id, it.origin)
 }
 
+// A press on an idle interface is one such press, so the rules that start from one aren't empty.
+pub proof fn idle_press_is_next(ui: Ui<Int>, id: Id, origin: Point, rest: [Event]) {
+  require ui.is_at_rest() and ui.is_offering(id, origin)
+
+  claim is_pressed_next(ui, id, [Event.press(origin)] + rest)
+
+  stays_put(ui.pointer.received() + [Event.press(origin)], rest, ui.pointer.finished())
+}
+
 spec fn events_of(turns: [Turn]) -> [Event] { turns.flat_map(turn => turn.events) }
 
 // A press on a control that stays declared makes one click if it's released over that control, and
@@ -169,6 +179,75 @@ pub fn any_click(edit ui: Ui<Int>, id: Id, first: Turn, middle: [Turn], last: Tu
   }
 
   clicked + run(edit ui, last.events, last.calls).clicked()
+}
+
+// While the controls stay where they are, each press and release on one is a click on it, once and
+// in order, and nothing else is. The events may arrive in any batches, and after those this only
+// runs the frames that it's asked for.
+pub fn every_click(edit ui: Ui<Int>, calls: [Call], batches: [List<Event>]) -> List<Id> {
+  spec controls = controls_of(acts_of([], calls))
+  spec strokes = strokes_of((old ui).pointer.received() + batches.flat_map(it => it))
+  spec start = (old ui).pointer.finished()
+  spec layout = old ui.shown
+  proved require not ui.pointer.is_down and shows(ui.shown, controls)
+  claim result == clicks_of(strokes[start..], layout)
+
+  var clicked = List<Id>(), sent = 0
+  loop {
+    invariant 0 <= sent <= batches.size
+    invariant ui.pointer.received()
+      == (old ui).pointer.received() + batches[..sent].flat_map(it => it)
+    invariant shows(ui.shown, controls) and start <= ui.pointer.finished() <= strokes.size
+    invariant is_following(ui, strokes, layout)
+    invariant clicked == clicks_of(strokes[start..ui.pointer.finished()], layout)
+
+    events = if sent < batches.size { batches[sent] } else { [] }
+    sent = min(sent + 1, batches.size)
+    spec number = ui.pointer.finished()
+    proof stays_put(ui.pointer.received() + events, batches[sent..].flat_map(it => it), number)
+    proof find_alike(ui.shown, layout, controls)
+    proof if strokes.get(number) is some(it) and layout.control_at(it.origin) is some(id) {
+      finds_the_top(layout, controls, id, it.origin)
+      prove declares(calls, id)
+    }
+
+    outcome = run(edit ui, events, calls)
+    prove outcome.clicked() == clicks_of(strokes[number..ui.pointer.finished()], layout)
+    clicked.append(outcome.clicked())
+    if sent == batches.size and not outcome.report.needs_frame { return clicked }
+  }
+}
+
+// A new interface meets those conditions after one frame, and keeps that frame's input too.
+pub fn every_click_from_new(
+  calls: [Call],
+  first: [Event],
+  later: [List<Event>],
+) -> (List<Id>, Layout) {
+  claim shows(result.1, controls_of(acts_of([], calls)))
+  claim result.0 == clicks_of(strokes_of(first + later.flat_map(it => it)), result.1)
+
+  var ui = Ui<Int>.new()
+  early = run(edit ui, first, calls).clicked()
+  layout = ui.shown
+  (early + every_click(edit ui, calls, later), layout)
+}
+
+spec fn clicks_of(strokes: [Stroke], layout: Layout) -> [Id] {
+  strokes.filter_map(it => {
+    pressed = layout.control_at(it.origin)
+    if it.ending == :released and layout.control_at(it.point) == pressed { pressed } else { none }
+  })
+}
+
+// While a stroke is played, the control at its origin has the hold, and any verdict on it is right.
+spec fn is_following(ui: Ui<Int>, strokes: [Stroke], layout: Layout) -> Bool {
+  if not ui.pointer.is_down { return true }
+  stroke = strokes.get(ui.pointer.finished()) else return false
+  ui.holder() == layout.control_at(stroke.origin)
+    and if ui.pointer.hold?.quick_verdict is some(verdict) {
+      verdict == (layout.control_at(stroke.point) == ui.holder())
+    }
 }
 
 // However a drag's events are split among frames, it gets to the last point that they report up to
