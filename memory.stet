@@ -30,6 +30,7 @@ pub fn Memory.touch(edit self, id: Id) {
 
 // Retires the values that have now gone unused for more than `grace_frames` whole frames.
 pub fn Memory.end_frame(edit self, grace_frames: Size) {
+  claim never panics
   claim every id: Id {
     if (old self).age(id) is some(age) and age <= grace_frames {
       identical(@get(id), (old self).get(id)) and @age(id) == age + 1

@@ -16,6 +16,29 @@ pub fn one_at_a_time(edit ui: Ui<Int>, turn: Turn) -> Outcome {
   run(edit ui, turn.events, turn.calls)
 }
 
+// A hold begins with a press on its control, and that control is told of it in each frame until it
+// ends. A frame that leaves the control out takes the hold away, and only a new press brings it
+// back.
+pub fn life_of_a_hold(edit ui: Ui<Int>, turn: Turn, id: Id) -> Outcome {
+  spec was_holder = (old ui).holder() == id
+  spec is_pressed = is_pressed_next(old ui, id, turn.events)
+  spec ending = (old ui).pointer.next_stroke(turn.events)?.ending
+  spec is_told = (is_pressed or was_holder) and declares(turn.calls, id)
+  claim (result.report.holder == id) == (is_told and (is_pressed or ending is none))
+  claim result.answers.active.any(told => told.id == id) == is_told
+  claim every told in result.answers.active {
+    if told.id == id {
+      it = told.interaction
+      it.is_held == (result.report.holder == id)
+        and it.was_pressed == is_pressed
+        and it.was_released == (was_holder and ending == :released)
+        and it.was_canceled == (was_holder and ending == :canceled)
+    }
+  }
+
+  run(edit ui, turn.events, turn.calls)
+}
+
 // After a frame, the pointer finds a control just where that frame's declarations put it on top.
 pub fn control_after(edit ui: Ui<Int>, turn: Turn, point: Point) -> Id? {
   spec controls = controls_of(acts_of([], turn.calls))
