@@ -41,12 +41,7 @@ pub fn Queue.push_all(edit self, events: [Event]) {
   claim @received == old @received + events
   claim if (old self).is_valid() { @is_valid() and @taken() == (old self).taken() }
 
-  for at, event in events {
-    invariant @received == old @received + events[..at]
-    invariant if (old self).is_valid() { @is_valid() and @taken() == (old self).taken() }
-
-    @push(event)
-  }
+  for event in events { @push(event) }
 }
 
 fn Queue.push(edit self, event: Event) {

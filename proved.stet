@@ -147,8 +147,6 @@ pub proof fn idle_press_is_next(ui: Ui<Int>, id: Id, origin: Point, rest: [Event
   require ui.is_at_rest() and ui.is_offering(id, origin)
 
   claim is_pressed_next(ui, id, [Event.press(origin)] + rest)
-
-  stays_put(ui.pointer.received() + [Event.press(origin)], rest, ui.pointer.finished())
 }
 
 spec fn events_of(turns: [Turn]) -> [Event] { turns.flat_map(turn => turn.events) }

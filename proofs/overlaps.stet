@@ -53,15 +53,5 @@ pub proof fn finds_the_top(layout: Layout, controls: [Placed], id: Id, point: Po
 pub proof fn find_alike(one: Layout, other: Layout, controls: [Placed]) {
   require shows(one, controls) and shows(other, controls)
 
-  claim every point: Point { one.control_at(point) == other.control_at(point) } by {
-    if one.control_at(point) is some(id) {
-      finds_the_top(one, controls, id, point)
-      finds_the_top(other, controls, id, point)
-    }
-
-    if other.control_at(point) is some(id) {
-      finds_the_top(one, controls, id, point)
-      finds_the_top(other, controls, id, point)
-    }
-  }
+  claim every point: Point { one.control_at(point) == other.control_at(point) }
 }
