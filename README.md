@@ -72,28 +72,44 @@ A frame of 1,000 controls, each with its own scope and state, took 0.4 ms in ben
 one of 10,000 took 7 ms.
 
 ## What's proved
-- In a frame, at most one control is held, pressed, released, clicked or dragged, and at most one is
-  hovered.
-- A hold begins only on the control that was on top where the press was, and never passes to another.
-  After a frame, a control that it didn't declare doesn't hold the pointer.
-- A press and a release on a control that arrive together make one click, on that control alone,
-  wherever the next two frames put it, as long as both declare it. This is for an interface that has
-  caught up with its input, and isn't waiting for a layout. After that, an idle frame or an event
-  other than a press clicks nothing.
-- However a drag's events are split among frames, each frame after its press puts it at the last
-  point reported so far, up to its ending, and its steps add up to the way there. This is for a
-  control that stays declared, and a press that's the first event since the interface caught up with
-  its input and stopped waiting for a layout.
-- A control whose identity is already in the frame is reported and stays idle, and no other control
-  is reported.
-- Remembering a name returns what was stored under it, and changing that changes no other state.
-- No index or sum in the package goes out of range, apart from the count of frames that a state has
-  gone unused, which is checked at run time. So is a point's range, where you make one.
+The rules about whole frames are in proved.stet. They're proved for a `Ui<Int>`, any events, and any
+calls in scopes of any depth, which may return or fail. What a list of events means is spelled out in
+proofs/strokes.stet, and which control is on top in proofs/overlaps.stet.
 
-The rules about whole frames are proved for a `Ui<Int>` and any list of controls one scope deep
-(proved.stet).
+- **Holds.** In a frame, at most one control is held, pressed, released, clicked or dragged, and at
+  most one is hovered. A hold begins only with a press on its control, and never passes to another.
+  It lasts until a release, a cancel, a second press or a frame that doesn't declare the control,
+  which doesn't get it back by returning.
+- **Overlaps.** Only the control that the previous frame put on top is hovered or pressed, for any
+  rectangles and layers. It is hovered whenever the button is up or it holds the pointer. A
+  rectangle has just the points from its left and top edges up to, and not on, the others.
+- **One click.** A press on a control that stays declared makes one click, on that control alone, if
+  it's released over it, and otherwise none. That holds for a quick click or a slow one, behind any
+  other input, and however the layout changes. A release that has arrived by the frame of its press
+  is judged by the same layout as the press, and any other by the previous frame's.
+- **Bursts.** No press, release or cancel that changes the button is lost, repeated or put out of
+  order. While each frame makes the same calls, the clicks are exactly those that the events
+  describe, in order, however they're split among frames. That includes input before the first frame.
+- **Drags.** However a drag's events are split among frames, and whatever input came before them,
+  each frame after its press puts it at the last point reported so far, up to its ending. Its steps
+  add up to the way there. This is for a control that stays declared.
+- **Sleep.** If `needs_frame` is false, no frame was requested, all input has been acted on, and the
+  report's hover is right for the newest position and this frame's own controls. It's only true for
+  the reasons in NOTES.md, or a request. Once input stops, and the calls stay the same with no
+  request, it's false within three frames for each unfinished press, and three more.
+- **Duplicates.** A control or a scope is reported once for each time that a frame repeats it, and
+  nothing else is. A repeated control stays idle.
+- **State.** After any session, an identity has the value that was last stored under it, until it
+  has gone unused for more than `grace_frames` frames in a row, and then has none. Remembering a name
+  returns what's stored under it, and changing that changes no other state.
+- No index or sum in the package goes out of range. A point's range is checked at run time, where
+  you make one.
 
-These are only tested, mostly by random sessions against a plain model: bursts of several clicks,
-slow clicks, cancels and where they leave the pointer and the hover, a drag whose press arrives
-behind other input, which points a rectangle contains, that a queued press keeps its position,
-duplicate scopes, `needs_frame`, and that state is kept from frame to frame and retired on time.
+These are only tested, mostly by random sessions against a plain model, which have nested scopes,
+any layers and two dimensions (tests/model.tests):
+- Where `frame.pointer()` is in the frame of a press, a release or a cancel, or while a press waits.
+  The hover is proved to follow from that position.
+- The clicks of a whole burst while the layout changes. Each of its presses is proved by itself.
+- The order of `duplicates`, what `scope` returns or fails with, `Id.of`, the default layer and the
+  texts of identities and duplicates.
+- A State other than Int, which one example and the demo use.

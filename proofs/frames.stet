@@ -73,6 +73,7 @@ pub fn Outcome.drag_of(self, id: Id) -> Drag? {
   (try @answers.active.first_where(it => it.id == id)).interaction.drag
 }
 
+// Runs a frame. Its claims say all that the rules need, so that their proofs needn't look inside.
 pub fn run(edit ui: Ui<Int>, events: [Event], calls: [Call]) -> Outcome {
   spec play = (old ui).pointer.next_play(events, old ui.shown)
   spec told = if play.activity is some(it) and declares(calls, it.id) { some(it) } else { none }

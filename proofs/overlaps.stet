@@ -49,7 +49,8 @@ pub proof fn finds_the_top(layout: Layout, controls: [Placed], id: Id, point: Po
   claim (layout.control_at(point) == id) == is_on_top(controls, id, point)
 }
 
-// Frames that declare the same controls have the same one on top.
+// Frames that declare the same controls have the same one on top, since each agrees with
+// `is_on_top`.
 pub proof fn find_alike(one: Layout, other: Layout, controls: [Placed]) {
   require shows(one, controls) and shows(other, controls)
 
