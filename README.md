@@ -83,6 +83,9 @@ proofs/strokes.stet, and which control is on top in proofs/overlaps.stet.
 - **Overlaps.** Only the control that the previous frame put on top is hovered or pressed, for any
   rectangles and layers. It is hovered whenever the button is up or it holds the pointer. A
   rectangle has just the points from its left and top edges up to, and not on, the others.
+- **The pointer.** In the frame of a press, a release or a cancel, `frame.pointer()` is where that
+  happened. While a press waits, it stays where it was, and otherwise it's at the newest position.
+  The hover goes by that position.
 - **One click.** A press on a control that stays declared makes one click, on that control alone, if
   it's released over it, and otherwise none. That holds for a quick click or a slow one, behind any
   other input, and however the layout changes. A release that has arrived by the frame of its press
@@ -107,8 +110,6 @@ proofs/strokes.stet, and which control is on top in proofs/overlaps.stet.
 
 These are only tested, mostly by random sessions against a plain model, which have nested scopes,
 any layers and two dimensions (tests/model.tests):
-- Where `frame.pointer()` is in the frame of a press, a release or a cancel, or while a press waits.
-  The hover is proved to follow from that position.
 - The clicks of a whole burst while the layout changes. Each of its presses is proved by itself.
 - The order of `duplicates`, what `scope` returns or fails with, `Id.of`, the default layer and the
   texts of identities and duplicates.

@@ -84,7 +84,7 @@ pub spec fn Queue.is_valid(self) -> Bool {
   strokes = strokes_of(@received)
   @newest.position() == position_of(@received)
     and @ends_pressed == (strokes.last() is some(it) and it.ending is none)
-    and (not @ends_pressed or strokes.last()?.point == @newest.last_point)
+    and (not @ends_pressed or (strokes.last() is some(it) and @newest.is_at_end_of(it)))
     and @taken() >= 0
     and every index in 0..@changes.size { is_change(@changes[index], strokes, @taken() + index) }
 }
@@ -99,10 +99,15 @@ spec fn is_change(change: Change, strokes: [Stroke], number: Int) -> Bool {
   stroke = strokes.get(number / 2) else return false
   match change {
     :press(point) => number % 2 == 0 and point == stroke.origin
-    :release(point) => number % 2 == 1 and stroke.ending == :released and point == stroke.point
+    :release(point) =>
+      number % 2 == 1 and stroke.ending == :released and Cursor.at(point).is_at_end_of(stroke)
     :cancel(cursor) =>
-      number % 2 == 1 and stroke.ending == :canceled and cursor.last_point == stroke.point
+      number % 2 == 1 and stroke.ending == :canceled and cursor.is_at_end_of(stroke)
   }
+}
+
+spec fn Cursor.is_at_end_of(self, stroke: Stroke) -> Bool {
+  @last_point == stroke.point and @is_in_window != stroke.has_left
 }
 
 // Nothing is queued, and the last event left the button up.

@@ -78,10 +78,8 @@ pub fn Pointer.begin_frame(edit self, events: [Event], shown: Layout) -> Signals
       and result.activity == play.activity
   }
 
-  // The pointer trails the real one only in the frame of a change, or while a press waits.
-  claim if (old self).is_valid() and @is_down == old @is_down and not @is_behind() {
-    result.position == position_of(@received())
-  }
+  claim result.position == @position()
+  claim if (old self).is_valid() { result.position == (old self).next_position(events) }
 
   @queue.push_all(events)
 
@@ -192,6 +190,21 @@ pub spec fn Pointer.is_at_rest(self) -> Bool {
 }
 
 pub spec fn Pointer.may_press(self) -> Bool { not @is_layout_stale }
+
+// Where the last frame put the pointer.
+pub spec fn Pointer.position(self) -> Point? { @cursor.position() }
+
+// The pointer trails the real one only in the frame of a press or an ending, or while a press
+// waits.
+pub spec fn Pointer.next_position(self, events: [Event]) -> Point? {
+  newest = position_of(@received() + events)
+  stroke = @next_stroke(events) else return newest
+  if @is_down {
+    return if stroke.ending is none { newest } else { stroke.position() }
+  }
+
+  if @may_press() { stroke.origin } else { @position() }
+}
 
 // What a frame does with the strokes, before it finds out which controls are declared.
 pub spec data Play {

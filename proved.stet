@@ -78,6 +78,19 @@ pub fn only_the_top(edit ui: Ui<Int>, previous: Turn, turn: Turn, id: Id) -> Out
   run(edit ui, turn.events, turn.calls)
 }
 
+// A control that's pressed or released finds the pointer at that very point, whatever input has
+// arrived since. So it can use `frame.pointer()` to tell where it was clicked.
+pub fn pointer_of_a_click(edit ui: Ui<Int>, turn: Turn) -> Outcome {
+  spec stroke = (old ui).pointer.next_stroke(turn.events)
+  claim every told in result.answers.active {
+    stroke is some(it)
+      and (not told.interaction.was_pressed or result.pointer == it.origin)
+      and (not told.interaction.was_released or result.pointer == it.point)
+  }
+
+  run(edit ui, turn.events, turn.calls)
+}
+
 // A control or a scope is reported each time that a frame repeats it, and nothing else is.
 pub fn duplicates(edit ui: Ui<Int>, turn: Turn) -> List<Duplicate> {
   spec acts = acts_of([], turn.calls)

@@ -1,7 +1,6 @@
 // Runs a frame that makes any calls, in scopes of any depth, and proves what it tells them. The
 // rules in proved.stet are about frames that are run this way.
 import ./overlaps { Placed, shows }
-import ./strokes { position_of }
 import ../layout { Layout }
 import ../widgets { Drag, Event, Frame, Id, Interaction, Offset, Point, Rect, Report, Ui }
 
@@ -98,12 +97,11 @@ pub fn run(edit ui: Ui<Int>, events: [Event], calls: [Call]) -> Outcome {
     if it.interaction.was_pressed { under == it.id }
   }
 
-  spec has_changed = play.is_down != old ui.pointer.is_down
-  claim has_changed
-    or ui.pointer.is_behind()
-    or result.pointer == position_of(ui.pointer.received())
+  claim result.pointer == (old ui).pointer.next_position(events)
+  claim result.pointer == ui.pointer.position()
 
   // These are all the reasons for another frame.
+  spec has_changed = play.is_down != old ui.pointer.is_down
   claim result.report.needs_frame
     == (has_request(calls)
       or ui.pointer.is_behind()

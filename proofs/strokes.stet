@@ -4,8 +4,14 @@ import ../input { Event }
 
 pub spec type Ending = released | canceled
 
-// A press, the last point reported since, and how it ended, if it has.
-pub spec data Stroke { origin: Point, point: Point, ending: Ending? }
+// A press, the last point reported since, whether the pointer then left the window, and how it
+// ended, if it has.
+pub spec data Stroke { origin: Point, point: Point, has_left: Bool, ending: Ending? }
+
+// Where the pointer was at the stroke's ending, or is now if it hasn't ended.
+pub spec fn Stroke.position(self) -> Point? {
+  if @has_left { none } else { @point }
+}
 
 // There's a stroke for each press, in their order.
 pub spec fn strokes_of(events: [Event]) -> [Stroke] {
@@ -21,7 +27,7 @@ pub spec fn strokes_of(events: [Event]) -> [Stroke] {
   }
 
   if event is :press(point) {
-    continued + [Stroke { origin: point, point, ending: none }]
+    continued + [Stroke { origin: point, point, has_left: false, ending: none }]
   } else {
     continued
   }
@@ -31,10 +37,10 @@ pub spec fn strokes_of(events: [Event]) -> [Stroke] {
 spec fn Stroke.after(self, event: Event) -> Stroke {
   if @ending is not none { return self }
   match event {
-    :move(point) => Stroke { ..self, point }
-    :release(point) => Stroke { ..self, point, ending: :released }
+    :move(point) => Stroke { ..self, point, has_left: false }
+    :release(point) => Stroke { ..self, point, has_left: false, ending: :released }
     :press(_) | :cancel => Stroke { ..self, ending: :canceled }
-    :leave => self
+    :leave => Stroke { ..self, has_left: true }
   }
 }
 
