@@ -100,6 +100,8 @@ proofs/strokes.stet, and which control is on top in proofs/overlaps.stet.
   report's hover is right for the newest position and this frame's own controls. It's only true for
   the reasons in NOTES.md, or a request. Once input stops, and the calls stay the same with no
   request, it's false within three frames for each unfinished press, and three more.
+- **Identities.** An identity is the names of its scopes, outermost first, and then its own, whether
+  a frame or `Id.of` made it.
 - **Duplicates.** A control or a scope is reported once for each time that a frame repeats it, and
   nothing else is. A repeated control stays idle.
 - **State.** After any session, an identity has the value that was last stored under it, until it
@@ -111,6 +113,6 @@ proofs/strokes.stet, and which control is on top in proofs/overlaps.stet.
 These are only tested, mostly by random sessions against a plain model, which have nested scopes,
 any layers and two dimensions (tests/model.tests):
 - The clicks of a whole burst while the layout changes. Each of its presses is proved by itself.
-- The order of `duplicates`, what `scope` returns or fails with, `Id.of`, the default layer and the
-  texts of identities and duplicates.
+- The order of `duplicates`, what `scope` returns or fails with, the default layer and the texts of
+  identities and duplicates.
 - A State other than Int, which one example and the demo use.

@@ -6,7 +6,12 @@ pub type Id { pub readonly names: List<Text> }
 Id is Equal
 
 // The identity with these names, outermost scope first, as in `Id.of(["audio", "mute"])`.
-pub fn Id.of(names: [Str]) -> Id { Id { names: names.map(name => copy name) } }
+pub fn Id.of(names: [Str]) -> Id {
+  claim result.names.size == names.size
+  claim every index, name in names { result.names[index] == name }
+
+  Id { names: names.map(name => copy name) }
+}
 
 // The identity of the scope that holds everything else.
 pub fn Id.root() -> Id { Id { names: [] } }
