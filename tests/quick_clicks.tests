@@ -67,3 +67,52 @@ test "the second click of a burst lands on the dialog that the first one opened"
 
   expect log == ["pay", "dialog"]
 }
+
+// There are three rows, so the last slot is the background.
+type Slot = Int where 0 <= it <= 3
+type FrameCount = Int where 0 <= it <= 2
+
+// A press and a release, and how many frames run before the next event arrives.
+data Gesture { from: Slot, drifts: Bool, frames_held: FrameCount, frames_after: FrameCount }
+
+fn Gesture.to(self) -> Int {
+  if @drifts { (@from + 1) % 4 } else { @from }
+}
+
+// Clicking a row deletes it. The rest move up, and a new one fills the list.
+data Inbox { rows: List<Int> = [0, 1, 2], deleted: List<Int> = [] }
+
+fn Inbox.delete(edit self, row: Int) {
+  @rows.retain(other => other != row)
+  @rows.push(@deleted.size + 3)
+  @deleted.push(row)
+}
+
+// Returns whether another frame is needed.
+fn Inbox.show(edit self, edit ui: Ui<Int>, events: [Event]) -> Bool {
+  report = ui.frame(events, (edit frame) => {
+    for slot, row in copy @rows {
+      if frame.control("{row}", square(slot * 10)).was_clicked { @delete(row) }
+    }
+  })
+
+  report.needs_frame
+}
+
+test "clicks that change the layout do the same at any speed" (gestures: List<Gesture>) {
+  var expected = Inbox {}
+  for it in gestures {
+    if not it.drifts and expected.rows.get(it.from) is some(row) { expected.delete(row) }
+  }
+
+  var ui = Ui<Int>.new(), inbox = Inbox {}, events = List<Event>()
+  for it in gestures {
+    events.push(:press(at(it.from * 10)))
+    for _ in 0..it.frames_held { _ = inbox.show(edit ui, replace(edit events, [])) }
+    events.push(:release(at(it.to() * 10)))
+    for _ in 0..it.frames_after { _ = inbox.show(edit ui, replace(edit events, [])) }
+  }
+
+  while inbox.show(edit ui, replace(edit events, [])) {}
+  expect inbox == expected
+}
