@@ -115,4 +115,4 @@ any layers and two dimensions (tests/model.tests):
 - The clicks of a whole burst while the layout changes. Each of its presses is proved by itself.
 - The order of `duplicates`, what `scope` returns or fails with, the default layer and the texts of
   identities and duplicates.
-- A State other than Int, which one example and the demo use.
+- A State other than Int. The examples use a Text, an optional and a type that can't be copied.

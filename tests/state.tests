@@ -77,3 +77,24 @@ test "state can place the control that it belongs to" {
 
   expect ui.remembered(Id.of(["window"])) == 60
 }
+
+test "a stored none is state like any other" {
+  var ui = Ui<Int?>.new()
+  _ = ui.frame([], (edit frame) => { frame.remember("choice", 3) = none })
+  expect ui.remembered(Id.of(["choice"])) is some(none)
+  expect ui.remembered(Id.of(["other"])) is none
+  _ = ui.frame([], (edit frame) => { expect frame.remember("choice", 3) is none })
+}
+
+unique type Texture { draw_count: Int = 0 }
+
+test "state that can't be copied is kept, changed in place and retired" {
+  var ui = Ui<Texture>.new()
+  for _ in 0..3 {
+    _ = ui.frame([], (edit frame) => { frame.remember("plot", Texture {}).draw_count += 1 })
+  }
+
+  expect ui.remembered(Id.of(["plot"]))?.draw_count == 3
+  _ = ui.frame([], (edit _) => {})
+  expect ui.remembered(Id.of(["plot"])) is none
+}
