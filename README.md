@@ -53,8 +53,8 @@ Coordinates are whole numbers, and a point's fit in 32 bits.
 
 ## How it behaves
 - **Overlaps** are resolved by the previous frame's rectangles: the highest layer wins, and then the
-  latest declaration. To block what's behind a dialog, or to notice a click outside a menu, declare a
-  control as its backdrop. To clip a control, pass the part of it that's visible.
+  latest declaration. To block what's behind a dialog, or to notice a click outside a menu, declare
+  a control as its backdrop. To clip a control, pass the part of it that's visible.
 - **A press** gives the control under it the hold, until a release, a cancel or a frame that doesn't
   declare it. Nothing else is hovered meanwhile. A release over the holder is a click.
 - **A drag** is at the last point reported from its press up to its ending, as far as the frames
@@ -63,23 +63,25 @@ Coordinates are whole numbers, and a point's fit in 32 bits.
 - **Rapid input** is queued. A frame acts on one press, release or cancel, and moves are merged. A
   press waits one frame after a release or a cancel, to land on whatever that click changed, so a
   burst takes three frames for each click.
-- **A duplicate** control stays idle, but still covers what's beneath it. Opening a scope twice is
-  reported too. State belongs to the identity, so duplicates share it.
+- **Duplicates** are reported. Each frame's first declaration responds, and the others stay idle but
+  still cover what's beneath them. The hold and the state belong to the identity, so duplicates
+  share them, and one can get a click that began on another. Opening a scope twice is reported too.
 - **State** is in use in each frame that remembers it, or declares a control with its name. It's
   retired once it has gone unused for more than `grace_frames` frames in a row.
 
 A frame of 1,000 controls, each with its own scope and state, took 0.4 ms in bench/main.stet, and
-one of 10,000 took 7 ms.
+one of 10,000 took 7 ms. A call costs more the deeper its scope is: a frame of 100 nested scopes,
+each with a control and state, took 0.6 ms, and one of 1,000 took 60 ms.
 
 ## What's proved
 The rules about whole frames are in proved.stet. They're proved for a `Ui<Int>`, any events, and any
-calls in scopes of any depth, which may return or fail. What a list of events means is spelled out in
-proofs/strokes.stet, and which control is on top in proofs/overlaps.stet.
+calls in scopes of any depth, which may return or fail. What a list of events means is spelled out
+in proofs/strokes.stet, and which control is on top in proofs/overlaps.stet.
 
 - **Holds.** In a frame, at most one control is held, pressed, released, clicked or dragged, and at
-  most one is hovered. A hold begins only with a press on its control, and never passes to another.
-  It lasts until a release, a cancel, a second press or a frame that doesn't declare the control,
-  which doesn't get it back by returning.
+  most one is hovered. A hold begins only with a press on its control, and never passes to another
+  identity. It lasts until a release, a cancel, a second press or a frame that doesn't declare the
+  control, which doesn't get it back by returning.
 - **Overlaps.** Only the control that the previous frame put on top is hovered or pressed, for any
   rectangles and layers. It is hovered whenever the button is up or it holds the pointer. A
   rectangle has just the points from its left and top edges up to, and not on, the others.
@@ -92,7 +94,8 @@ proofs/strokes.stet, and which control is on top in proofs/overlaps.stet.
   is judged by the same layout as the press, and any other by the previous frame's.
 - **Bursts.** No press, release or cancel that changes the button is lost, repeated or put out of
   order. While each frame makes the same calls, the clicks are exactly those that the events
-  describe, in order, however they're split among frames. That includes input before the first frame.
+  describe, in order, however they're split among frames. That includes input before the first
+  frame.
 - **Drags.** However a drag's events are split among frames, and whatever input came before them,
   each frame after its press puts it at the last point reported so far, up to its ending. Its steps
   add up to the way there. This is for a control that stays declared.
@@ -103,12 +106,12 @@ proofs/strokes.stet, and which control is on top in proofs/overlaps.stet.
 - **Identities.** An identity is the names of its scopes, outermost first, and then its own, whether
   a frame or `Id.of` made it.
 - **Duplicates.** A control or a scope is reported once for each time that a frame repeats it, and
-  nothing else is. A repeated control stays idle.
+  nothing else is. A control's second and later declarations in a frame stay idle.
 - **State.** After any session, an identity has the value that was last stored under it, until it
-  has gone unused for more than `grace_frames` frames in a row, and then has none. Remembering a name
-  returns what's stored under it, and changing that changes no other state.
+  has gone unused for more than `grace_frames` frames in a row, and then has none. Remembering a
+  name returns what's stored under it, and changing that changes no other state.
 - No index or sum in the package goes out of range. A point's range is checked at run time, where
-  you make one.
+  you make one, and so is that of `grace_frames`, which is from 0 to 2^56.
 
 These are only tested, mostly by random sessions against a plain model, which have nested scopes,
 any layers and two dimensions (tests/model.tests):
