@@ -1,19 +1,14 @@
 # Notes
 
 ## Open questions about the spec
-1. **Should the first of two duplicates respond?** Today it does, so if they swap places or the
-   first one goes during a click, the other gets that click. With two rows named "Untitled", that
-   could delete the wrong one. They're reported in every frame that has both. The alternative is
-   that neither responds once they're reported, which is safer, but leaves both dead until they're
-   renamed.
-2. **Which layout should the later clicks of a burst land on?** Today it's the one that the earlier
-   clicks left, as if the frames had kept up, so a double click can't press through a dialog that it
-   opened. But the user never saw that layout. If they click rows 1 and 2 during one slow frame, and
-   a click deletes its row, the second click deletes what was row 3. The alternative is the layout
-   that was on the screen when the burst arrived, which would press through that dialog.
-3. **Does a quick click count if its control goes in the frame after its press?** The spec says both
-   that it makes one click, and that an undeclared control loses its hold. Today the click is lost.
-   The alternative is to report the press and the click in one frame, where no frame shows it held.
+1. **Does a region that repeats a control's identity keep its stored offset in use?** The ticket says
+   both that it leaves that offset alone, and that an offset is in use whenever its region is
+   declared. Today it's kept, unchanged, so a list that clashes with a button for a while comes back
+   where it was. The alternative is to retire it, as if the region weren't declared.
+2. **Should a press wait a frame after a wheel that went unused?** Today it doesn't, as after any
+   other wheel. But the caller only learns of that distance from the report, once the frame is
+   declared. So if a game zooms by it, a click that's queued right behind lands on the layout from
+   before the zoom. The alternative is to wait for one frame, as after a release.
 
 ## Rules that must always hold
 1. At most one control holds the pointer, and only a press on that control gives it the hold.
@@ -29,6 +24,12 @@
 8. For a control that stays declared, where a drag ends doesn't depend on how its events were split
    among frames.
 9. A drag's steps add up to the way from its origin to its position.
+10. No part of a control that a region hides is ever hovered or pressed, by the layout that judges
+    it.
+11. A press lands on a layout that shows every earlier wheel and no later one, however events are
+    split among frames.
+12. Offsets stay within their limits, and wheel distance is never lost or doubled: what it moved
+    regions by, plus what's reported unused, equals what came in.
 
 ## Other rules
 - A rectangle includes its left and top edges, and not the others. One whose width or height is zero
@@ -41,11 +42,22 @@
 - A cancel while the button is up does nothing. It gets no frame, so the moves around it are merged.
 - In the frame of a cancel, the pointer is where it was when that cancel or second press arrived, or
   nowhere if it had left the window. The hover follows from that.
-- A press before the first frame waits for that frame's layout.
+- A press or a wheel before the first frame waits for that frame's layout.
 - A release that was already queued when its press was acted on is judged by the same layout as the
-  press. Any other is judged by the previous frame's.
+  press, even with wheels between them. Any other is judged by the previous frame's.
+- A control that goes in the frame after its press loses its click, however quick that was.
 - After a press on the background, or a lost hold, nothing is hovered until the button is up.
 - A press on a control that vanishes in that same frame doesn't fall through to the one beneath.
 - A scope and a control may have the same name.
-- Another frame is needed while input is queued, and after a press, a release, a cancel, a drag that
-  moved, a lost hold, a change of hover or a layout that would change the hover.
+- A wheel that arrives while the pointer is outside the window, or before it has been seen, is all
+  unused. It still gets a frame, and so does a wheel of no distance.
+- During a hold, the wheel goes by what's under the pointer, and not by the holder. In its frame the
+  drag is where the last wheel happened.
+- A wheel moves regions before its frame declares them. That distance counts as used even if the
+  frame then jumps, shrinks the content or leaves the region out.
+- A wheel doesn't keep an offset in use, and neither does a plain control with the region's name.
+- A region that repeats a control's identity ignores a jump. It still clips and ranks its contents,
+  and those that repeat nothing respond. One that only repeats a scope is reported, and scrolls.
+- A viewport that's wholly hidden has a visible part whose width or height is 0.
+- Another frame is needed while input is queued, and after a press, a release, a cancel, a wheel, a
+  drag that moved, a lost hold, a change of hover or a layout that would change the hover.
