@@ -5,6 +5,9 @@ pub type Coordinate = Int where -0x8000_0000 <= it <= 0x7fff_ffff
 
 pub data Point { x: Coordinate, y: Coordinate }
 
+// The way from one place to another, which may be longer than 32 bits.
+pub data Offset { x: Int, y: Int }
+
 // A size of zero or less makes an empty rectangle, as happens when a window shrinks.
 pub data Rect { x: Int, y: Int, width: Int, height: Int }
 

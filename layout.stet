@@ -3,63 +3,62 @@
 import ./geometry { Point, Rect }
 import ./id { Id }
 
-// A duplicate's region has no owner. It covers what's beneath it, but nobody responds for it.
-pub data Region { owner: Id?, rect: Rect, layer: Int }
+// A duplicate's area has no owner. It covers what's beneath it, but nobody responds for it.
+pub data Area { owner: Id?, rect: Rect, layer: Int }
 
-// The regions are in the order of their declarations.
-pub type Layout { internal readonly regions: List<Region> = [], declared: Set<Id> = Set() }
+// The areas are in the order of their declarations.
+pub type Layout { internal readonly areas: List<Area> = [], declared: Set<Id> = Set() }
 
 pub fn Layout.new() -> Layout { Layout {} }
 
 pub fn Layout.has(self, id: Id) -> Bool { @declared.has(id) }
 
-// Adds a control's region, and returns false if its identity was already declared.
+// Adds a control's area, and returns false if its identity was already declared.
 pub fn Layout.add(edit self, take id: Id, rect: Rect, layer: Int) -> Bool {
   claim result == not (old self).has(old id)
   claim every other: Id { @has(other) == (other == old id or (old self).has(other)) }
-  claim @regions
-    == old @regions + [Region { owner: if result { old id } else { none }, rect, layer }]
+  claim @areas == old @areas + [Area { owner: if result { old id } else { none }, rect, layer }]
 
   is_first = @declared.add(id)
-  @regions.push(Region { owner: if is_first { id } else { none }, rect, layer })
+  @areas.push(Area { owner: if is_first { id } else { none }, rect, layer })
   is_first
 }
 
 // The control that a pointer at this point would touch.
 pub fn Layout.control_at(self, point: Point) -> Id? {
-  claim every index in 0..@regions.size {
-    if is_on_top(@regions, index, point) { result == @regions[index].owner }
+  claim every index in 0..@areas.size {
+    if is_on_top(@areas, index, point) { result == @areas[index].owner }
   }
 
   claim if result is not none {
-    any index in 0..@regions.size { is_on_top(@regions, index, point) }
+    any index in 0..@areas.size { is_on_top(@areas, index, point) }
   }
 
-  @regions[try find_top(@regions, point)].owner
+  @areas[try find_top(@areas, point)].owner
 }
 
 // The highest layer is on top, and within a layer the latest declaration, since it's drawn last.
-fn find_top(regions: [Region], point: Point) -> Size? {
+fn find_top(areas: [Area], point: Point) -> Size? {
   claim match result {
-    some(index) => is_on_top(regions, index, point)
-    none => every region in regions { not region.rect.contains(point) }
+    some(index) => is_on_top(areas, index, point)
+    none => every area in areas { not area.rect.contains(point) }
   }
 
   var top: Size? = none
-  for index, region in regions {
-    if not region.rect.contains(point) { continue }
-    if top is some(best) and regions[best].layer > region.layer { continue }
+  for index, area in areas {
+    if not area.rect.contains(point) { continue }
+    if top is some(best) and areas[best].layer > area.layer { continue }
     top = index
   }
 
   top
 }
 
-// Whether this region contains the point, and every other one that does is beneath it.
-spec fn is_on_top(regions: [Region], top: Int, point: Point) -> Bool {
-  0 <= top < regions.size and regions[top].rect.contains(point) and every index, other in regions {
+// Whether this area contains the point, and every other one that does is beneath it.
+spec fn is_on_top(areas: [Area], top: Int, point: Point) -> Bool {
+  0 <= top < areas.size and areas[top].rect.contains(point) and every index, other in areas {
     if other.rect.contains(point) {
-      other.layer < regions[top].layer or (other.layer == regions[top].layer and index <= top)
+      other.layer < areas[top].layer or (other.layer == areas[top].layer and index <= top)
     }
   }
 }

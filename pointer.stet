@@ -1,13 +1,10 @@
 // The pointer's state from frame to frame: where it is, and which control holds it.
 
-import ./geometry { Point }
+import ./geometry { Offset, Point }
 import ./id { Id }
 import ./input { Cursor, Event, Queue }
 import ./layout { Layout }
 import ./proofs/strokes { Stroke, position_of, strokes_of }
-
-// How far the pointer moved.
-pub data Offset { x: Int, y: Int }
 
 // The path of a hold. Its steps add up to the way from `origin` to `position`.
 pub data Drag { origin: Point, position: Point, step: Offset }

@@ -17,7 +17,7 @@ pub type Coordinate = geometry.Coordinate
 pub type Drag = pointer.Drag
 pub type Event = input.Event
 pub type Id = ids.Id
-pub type Offset = pointer.Offset
+pub type Offset = geometry.Offset
 pub type Point = geometry.Point
 pub type Rect = geometry.Rect
 

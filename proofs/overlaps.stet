@@ -29,13 +29,13 @@ spec fn is_first(controls: [Placed], index: Int, id: Id) -> Bool {
 pub spec fn shows(layout: Layout, controls: [Placed]) -> Bool {
   opaque
 
-  layout.regions.size == controls.size
+  layout.areas.size == controls.size
     and (every index, it in controls {
-      layout.regions[index].rect == it.rect and layout.regions[index].layer == it.layer
+      layout.areas[index].rect == it.rect and layout.areas[index].layer == it.layer
     })
     and (every index in 0..controls.size {
       every id: Id {
-        (layout.regions[index].owner == id) == is_first(controls, index, id)
+        (layout.areas[index].owner == id) == is_first(controls, index, id)
       }
     })
     and every id: Id {
