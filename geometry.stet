@@ -11,6 +11,11 @@ pub data Offset { x: Int, y: Int }
 // A size of zero or less makes an empty rectangle, as happens when a window shrinks.
 pub data Rect { x: Int, y: Int, width: Int, height: Int }
 
+// The rectangle that a region shows its contents through.
+pub type Viewport = Rect where fits(it.x) and fits(it.y) and fits(it.width) and fits(it.height)
+
+fn fits(number: Int) -> Bool { Coordinate.of(number) is not none }
+
 // The left and top edges are inside and the others aren't, so neighbors never share a point.
 pub fn Rect.contains(self, point: Point) -> Bool {
   claim result == (0 <= point.x - @x < @width and 0 <= point.y - @y < @height)

@@ -4,49 +4,81 @@ import ./geometry { Point, Rect }
 import ./id { Id }
 
 // A duplicate's area has no owner. It covers what's beneath it, but nobody responds for it.
-pub data Area { owner: Id?, rect: Rect, layer: Int }
+pub data Area {
+  owner: Id?,
 
-// The areas are in the order of their declarations.
-pub type Layout { internal readonly areas: List<Area> = [], declared: Set<Id> = Set() }
+  // This is in the coordinates of the content of `parent`, the innermost region around it.
+  rect: Rect,
+  parent: Size?,
+  layer: Int,
+  is_region: Bool,
+} where not is_region or (rect.width <= 0x7fff_ffff and rect.height <= 0x7fff_ffff)
+
+// The areas are in the order of their declarations, so a region comes before its contents.
+pub type Layout {
+  internal readonly areas: List<Area> = [],
+  declared: Set<Id> = Set(),
+
+  // The region whose contents are being declared.
+  internal readonly open_region: Size? = none,
+}
+  claim if @open_region is some(index) { index < @areas.size }
+  claim every index, area in @areas {
+    if area.parent is some(parent) { parent < index }
+  }
 
 pub fn Layout.new() -> Layout { Layout {} }
 
 pub fn Layout.has(self, id: Id) -> Bool { @declared.has(id) }
 
-// Adds a control's area, and returns false if its identity was already declared.
-pub fn Layout.add(edit self, take id: Id, rect: Rect, layer: Int) -> Bool {
+// Adds a control's area, and returns false if its identity was already declared. If it's a region,
+// the areas that follow are its contents, until it's closed.
+pub fn Layout.add(edit self, take id: Id, rect: Rect, layer: Int, is_region: Bool) -> Bool {
+  require not is_region or (rect.width <= 0x7fff_ffff and rect.height <= 0x7fff_ffff)
+
+  spec owner = if result { some(old id) } else { none }
   claim result == not (old self).has(old id)
   claim every other: Id { @has(other) == (other == old id or (old self).has(other)) }
-  claim @areas == old @areas + [Area { owner: if result { old id } else { none }, rect, layer }]
+  claim @areas == old @areas + [Area { owner, rect, parent: old @open_region, layer, is_region }]
 
   is_first = @declared.add(id)
-  @areas.push(Area { owner: if is_first { id } else { none }, rect, layer })
+  parent = @open_region
+  if is_region { @open_region = @areas.size }
+  @areas.push(Area { owner: if is_first { id } else { none }, rect, parent, layer, is_region })
   is_first
 }
 
+pub fn Layout.close_region(edit self) {
+  @open_region = @areas[@open_region else panic("only an open region is closed")].parent
+}
+
 // The control that a pointer at this point would touch.
-pub fn Layout.control_at(self, point: Point) -> Id? {
-  claim every index in 0..@areas.size {
-    if is_on_top(@areas, index, point) { result == @areas[index].owner }
+pub fn Layout.control_at(self, point: Point) -> Id? { @areas[try @area_at(point)].owner }
+
+// This only looks inside a region that's on top at the point. That's what clips its contents, and
+// ranks them all as one control.
+fn Layout.area_at(self, point: Point) -> Size? {
+  var found: Size? = none, inner = point
+  while find_top(@areas, found, inner) is some(index) {
+    found = index
+    area = @areas[index]
+    if not area.is_region { break }
+    inner = Point { x: inner.x - area.rect.x, y: inner.y - area.rect.y }
   }
 
-  claim if result is not none {
-    any index in 0..@areas.size { is_on_top(@areas, index, point) }
-  }
-
-  @areas[try find_top(@areas, point)].owner
+  found
 }
 
 // The highest layer is on top, and within a layer the latest declaration, since it's drawn last.
-fn find_top(areas: [Area], point: Point) -> Size? {
+fn find_top(areas: [Area], parent: Size?, point: Point) -> Size? {
   claim match result {
-    some(index) => is_on_top(areas, index, point)
-    none => every area in areas { not area.rect.contains(point) }
+    some(index) => is_on_top(areas, parent, index, point)
+    none => every area in areas { not area.is_under(parent, point) }
   }
 
   var top: Size? = none
   for index, area in areas {
-    if not area.rect.contains(point) { continue }
+    if not area.is_under(parent, point) { continue }
     if top is some(best) and areas[best].layer > area.layer { continue }
     top = index
   }
@@ -54,10 +86,14 @@ fn find_top(areas: [Area], point: Point) -> Size? {
   top
 }
 
-// Whether this area contains the point, and every other one that does is beneath it.
-spec fn is_on_top(areas: [Area], top: Int, point: Point) -> Bool {
-  0 <= top < areas.size and areas[top].rect.contains(point) and every index, other in areas {
-    if other.rect.contains(point) {
+fn Area.is_under(self, parent: Size?, point: Point) -> Bool {
+  @parent == parent and @rect.contains(point)
+}
+
+// Whether this area contains the point, and every neighbor that does is beneath it.
+spec fn is_on_top(areas: [Area], parent: Size?, top: Int, point: Point) -> Bool {
+  0 <= top < areas.size and areas[top].is_under(parent, point) and every index, other in areas {
+    if other.is_under(parent, point) {
       other.layer < areas[top].layer or (other.layer == areas[top].layer and index <= top)
     }
   }

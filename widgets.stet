@@ -6,6 +6,7 @@ pub module
 // This isn't `must not panic`, since that would also bind the closures that callers pass in.
 must only panic explicitly
 
+import ./clip { Clip }
 import ./geometry
 import ./id as ids
 import ./input
@@ -20,6 +21,7 @@ pub type Id = ids.Id
 pub type Offset = geometry.Offset
 pub type Point = geometry.Point
 pub type Rect = geometry.Rect
+pub type Viewport = geometry.Viewport
 
 // What the pointer is doing to one control in one frame.
 pub data Interaction {
@@ -39,6 +41,17 @@ pub data Interaction {
   // This is set in every frame of a hold, including the one that ends it, so a slider that follows
   // it sees where the button was released.
   drag: Drag? = none,
+}
+
+// What a region is told before it declares its contents.
+pub data View {
+  interaction: Interaction,
+
+  // Where the content's top left corner is in the window. Add this to a rectangle to draw it.
+  corner: Offset,
+
+  // The part of the viewport that no enclosing one hides, in the window. Clip the drawing to this.
+  visible: Rect,
 }
 
 // An identity that was declared twice in one frame. A scope and a control may share a name.
@@ -116,6 +129,7 @@ pub unique type Frame<State: Owned> {
   internal readonly signals: Signals,
   internal readonly memory: Memory<State>,
   internal readonly current_scope: Id = Id.root(),
+  internal readonly clip: Clip = Clip.window(),
   internal readonly scopes: Set<Id> = Set(),
   internal readonly layout: Layout = Layout.new(),
   internal readonly duplicates: List<Duplicate> = [],
@@ -168,8 +182,43 @@ pub fn Frame.control(edit self, name: Str, rect: Rect, layer: Int = 0) -> ignora
   claim if result.is_hovered { @signals.hovered == @id(name) }
   claim if result.is_held or result.was_clicked { @signals.activity?.id == @id(name) }
 
-  id = @id(name)
-  if not @layout.add(id, rect, layer) {
+  @add_control(@id(name), rect, layer, is_region: false)
+}
+
+// Declares a region, and runs `declare` for its contents, which are placed from the content's top
+// left corner and clipped to the viewport. A region is both a control and a scope with this name.
+// It ranks among its neighbors as one control, whatever layers its contents have.
+pub fn Frame.region<State: Owned, R: Owned, E>(
+  edit self,
+  name: Str,
+  viewport: Viewport,
+  layer: Int = 0,
+  declare: fn(edit Frame<State>, View) -> R fails E,
+) -> ignorable R fails E {
+  outer = @clip
+  view = @open_region(name, viewport, layer)
+  answer = @scope(name, (edit inner) => declare(edit inner, view)) catch e {
+    @close_region(outer)
+    fail e
+  }
+
+  @close_region(outer)
+  answer
+}
+
+fn Frame.open_region(edit self, name: Str, viewport: Viewport, layer: Int) -> View {
+  interaction = @add_control(@id(name), viewport, layer, is_region: true)
+  @clip = @clip.inner(viewport)
+  View { interaction, corner: @clip.corner(), visible: @clip.visible() }
+}
+
+fn Frame.close_region(edit self, outer: Clip) {
+  @layout.close_region()
+  @clip = outer
+}
+
+fn Frame.add_control(edit self, id: Id, rect: Rect, layer: Int, is_region: Bool) -> Interaction {
+  if not @layout.add(id, rect, layer, is_region) {
     @duplicates.push(:control(id))
     return Interaction {}
   }

@@ -63,3 +63,7 @@ pub fn run_until_idle(edit ui: Ui<Int>, events: [Event], controls: [Control]) ->
   while outcomes[outcomes.size - 1].report.needs_frame { outcomes.push(run(edit ui, [], controls)) }
   outcomes
 }
+
+pub fn rect(x: Int, y: Int, width: Int, height: Int) -> Rect { Rect { x, y, width, height } }
+
+pub fn point(x: Int, y: Int) -> Point { Point { x, y } }
