@@ -24,13 +24,16 @@ pub fn Clip.visible(self) -> Rect {
 }
 
 // The clip for the contents of a region that's declared inside this one.
-pub fn Clip.inner(self, viewport: Viewport) -> Clip {
-  Clip { x: @x.inner(viewport.x, viewport.width), y: @y.inner(viewport.y, viewport.height) }
+pub fn Clip.inner(self, viewport: Viewport, offset: Point) -> Clip {
+  Clip {
+    x: @x.inner(viewport.x, viewport.width, offset.x),
+    y: @y.inner(viewport.y, viewport.height, offset.y),
+  }
 }
 
-fn Span.inner(self, start: Coordinate, size: Coordinate) -> Span {
+fn Span.inner(self, start: Coordinate, size: Coordinate, offset: Coordinate) -> Span {
   edge = @corner + start
-  corner = Corner.of(edge) else panic("regions aren't nested a hundred million deep")
+  corner = Corner.of(edge - offset) else panic("regions aren't nested a hundred million deep")
   low = max(@low, edge)
   Span { corner, low, high: max(low, min(@high, edge + size)) }
 }

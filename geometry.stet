@@ -14,6 +14,9 @@ pub data Rect { x: Int, y: Int, width: Int, height: Int }
 // The rectangle that a region shows its contents through.
 pub type Viewport = Rect where fits(it.x) and fits(it.y) and fits(it.width) and fits(it.height)
 
+// The size of a region's content. A negative one counts as 0.
+pub data Extent { width: Coordinate, height: Coordinate }
+
 fn fits(number: Int) -> Bool { Coordinate.of(number) is not none }
 
 // The left and top edges are inside and the others aren't, so neighbors never share a point.

@@ -11,8 +11,16 @@ pub data Area {
   rect: Rect,
   parent: Size?,
   layer: Int,
-  is_region: Bool,
-} where not is_region or (rect.width <= 0x7fff_ffff and rect.height <= 0x7fff_ffff)
+
+  // Only a region has an offset.
+  offset: Point?,
+} where stays_in_range(rect, offset)
+
+// Each point of a viewport is over a point of the content that fits in 32 bits.
+pub fn stays_in_range(rect: Rect, offset: Point?) -> Bool {
+  Point { x, y } = offset else return true
+  x >= 0 and y >= 0 and rect.width <= 0x7fff_ffff - x and rect.height <= 0x7fff_ffff - y
+}
 
 // The areas are in the order of their declarations, so a region comes before its contents.
 pub type Layout {
@@ -31,20 +39,21 @@ pub fn Layout.new() -> Layout { Layout {} }
 
 pub fn Layout.has(self, id: Id) -> Bool { @declared.has(id) }
 
-// Adds a control's area, and returns false if its identity was already declared. If it's a region,
-// the areas that follow are its contents, until it's closed.
-pub fn Layout.add(edit self, take id: Id, rect: Rect, layer: Int, is_region: Bool) -> Bool {
-  require not is_region or (rect.width <= 0x7fff_ffff and rect.height <= 0x7fff_ffff)
+// Adds a control's area, and returns false if its identity was already declared. With an offset
+// it's a region, and the areas that follow are its contents, until it's closed.
+pub fn Layout.add(edit self, take id: Id, rect: Rect, layer: Int, offset: Point?) -> Bool {
+  require stays_in_range(rect, offset)
 
-  spec owner = if result { some(old id) } else { none }
+  spec owner = if (old self).has(old id) { none } else { some(old id) }
   claim result == not (old self).has(old id)
   claim every other: Id { @has(other) == (other == old id or (old self).has(other)) }
-  claim @areas == old @areas + [Area { owner, rect, parent: old @open_region, layer, is_region }]
+  claim @areas == old @areas + [Area { owner, rect, parent: old @open_region, layer, offset }]
 
   is_first = @declared.add(id)
   parent = @open_region
-  if is_region { @open_region = @areas.size }
-  @areas.push(Area { owner: if is_first { id } else { none }, rect, parent, layer, is_region })
+  index = @areas.size
+  @areas.push(Area { owner: if is_first { id } else { none }, rect, parent, layer, offset })
+  if offset is not none { @open_region = index }
   is_first
 }
 
@@ -62,8 +71,8 @@ fn Layout.area_at(self, point: Point) -> Size? {
   while find_top(@areas, found, inner) is some(index) {
     found = index
     area = @areas[index]
-    if not area.is_region { break }
-    inner = Point { x: inner.x - area.rect.x, y: inner.y - area.rect.y }
+    offset = area.offset else break
+    inner = Point { x: inner.x - area.rect.x + offset.x, y: inner.y - area.rect.y + offset.y }
   }
 
   found

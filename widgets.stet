@@ -13,10 +13,12 @@ import ./input
 import ./layout { Layout }
 import ./memory { Memory }
 import ./pointer { Pointer, Signals }
+import ./scroll { Scroll }
 
 pub type Coordinate = geometry.Coordinate
 pub type Drag = pointer.Drag
 pub type Event = input.Event
+pub type Extent = geometry.Extent
 pub type Id = ids.Id
 pub type Offset = geometry.Offset
 pub type Point = geometry.Point
@@ -46,6 +48,9 @@ pub data Interaction {
 // What a region is told before it declares its contents.
 pub data View {
   interaction: Interaction,
+
+  // How far the content has scrolled.
+  offset: Offset,
 
   // Where the content's top left corner is in the window. Add this to a rectangle to draw it.
   corner: Offset,
@@ -86,6 +91,7 @@ pub type Ui<State: Owned> {
   internal readonly pointer: Pointer,
   internal readonly shown: Layout,
   internal readonly memory: Memory<State>,
+  internal readonly scrolls: Memory<Scroll>,
   internal readonly grace_frames: Size,
 }
   // No press, release or cancel is lost, repeated or put out of order.
@@ -94,7 +100,13 @@ pub type Ui<State: Owned> {
 // State is retired at the end of the first frame that doesn't use it, unless `grace_frames` lets it
 // sit out that many frames in a row.
 pub fn Ui.new(grace_frames: Size = 0) -> Ui<State> {
-  Ui { pointer: Pointer.new(), shown: Layout.new(), memory: Memory.new(), grace_frames }
+  Ui {
+    pointer: Pointer.new(),
+    shown: Layout.new(),
+    memory: Memory.new(),
+    scrolls: Memory.new(),
+    grace_frames,
+  }
 }
 
 // Reads a control's state between frames. This doesn't keep it from being retired.
@@ -108,11 +120,18 @@ pub fn Ui.frame(edit self, events: [Event], declare: fn(edit Frame<State>)) -> R
   claim if @holder() is some(id) { @shown.has(id) }
 
   signals = @pointer.begin_frame(events, @shown)
-  var frame = Frame<State> { signals, memory: replace(edit @memory, Memory.new()) }
+  var frame = Frame<State> {
+    signals,
+    memory: replace(edit @memory, Memory.new()),
+    scrolls: replace(edit @scrolls, Memory.new()),
+  }
+
   declare(edit frame)
 
   @memory = take frame.memory
   @memory.end_frame(@grace_frames)
+  @scrolls = take frame.scrolls
+  @scrolls.end_frame(@grace_frames)
   @shown = take frame.layout
   @pointer.end_frame(@shown)
 
@@ -128,6 +147,7 @@ pub fn Ui.frame(edit self, events: [Event], declare: fn(edit Frame<State>)) -> R
 pub unique type Frame<State: Owned> {
   internal readonly signals: Signals,
   internal readonly memory: Memory<State>,
+  internal readonly scrolls: Memory<Scroll>,
   internal readonly current_scope: Id = Id.root(),
   internal readonly clip: Clip = Clip.window(),
   internal readonly scopes: Set<Id> = Set(),
@@ -182,21 +202,26 @@ pub fn Frame.control(edit self, name: Str, rect: Rect, layer: Int = 0) -> ignora
   claim if result.is_hovered { @signals.hovered == @id(name) }
   claim if result.is_held or result.was_clicked { @signals.activity?.id == @id(name) }
 
-  @add_control(@id(name), rect, layer, is_region: false)
+  @add_control(@id(name), rect, layer, offset: none)
 }
 
 // Declares a region, and runs `declare` for its contents, which are placed from the content's top
 // left corner and clipped to the viewport. A region is both a control and a scope with this name.
 // It ranks among its neighbors as one control, whatever layers its contents have.
+//
+// Its offset is kept from frame to frame, as state is, unless `jump_to` replaces it. If this frame
+// already has a control with the same identity, this one is reported and stays at (0, 0).
 pub fn Frame.region<State: Owned, R: Owned, E>(
   edit self,
   name: Str,
   viewport: Viewport,
+  content: Extent,
   layer: Int = 0,
+  jump_to: Offset? = none,
   declare: fn(edit Frame<State>, View) -> R fails E,
 ) -> ignorable R fails E {
   outer = @clip
-  view = @open_region(name, viewport, layer)
+  view = @open_region(name, viewport, content, layer, jump_to)
   answer = @scope(name, (edit inner) => declare(edit inner, view)) catch e {
     @close_region(outer)
     fail e
@@ -206,10 +231,32 @@ pub fn Frame.region<State: Owned, R: Owned, E>(
   answer
 }
 
-fn Frame.open_region(edit self, name: Str, viewport: Viewport, layer: Int) -> View {
-  interaction = @add_control(@id(name), viewport, layer, is_region: true)
-  @clip = @clip.inner(viewport)
-  View { interaction, corner: @clip.corner(), visible: @clip.visible() }
+fn Frame.open_region(
+  edit self,
+  name: Str,
+  viewport: Viewport,
+  content: Extent,
+  layer: Int,
+  jump_to: Offset?,
+) -> View {
+  id = @id(name)
+  offset = if @layout.has(id) {
+    @scrolls.touch(id)
+    Point { x: 0, y: 0 }
+  } else {
+    edit scroll = @scrolls.remember(id, Scroll {})
+    scroll = scroll.fitted(viewport, content, jump_to)
+    scroll.offset()
+  }
+
+  interaction = @add_control(id, viewport, layer, offset)
+  @clip = @clip.inner(viewport, offset)
+  View {
+    interaction,
+    offset: Offset { x: offset.x, y: offset.y },
+    corner: @clip.corner(),
+    visible: @clip.visible(),
+  }
 }
 
 fn Frame.close_region(edit self, outer: Clip) {
@@ -217,8 +264,8 @@ fn Frame.close_region(edit self, outer: Clip) {
   @clip = outer
 }
 
-fn Frame.add_control(edit self, id: Id, rect: Rect, layer: Int, is_region: Bool) -> Interaction {
-  if not @layout.add(id, rect, layer, is_region) {
+fn Frame.add_control(edit self, id: Id, rect: Rect, layer: Int, offset: Point?) -> Interaction {
+  if not @layout.add(id, rect, layer, offset) {
     @duplicates.push(:control(id))
     return Interaction {}
   }

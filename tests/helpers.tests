@@ -1,4 +1,4 @@
-import widgets { Duplicate, Event, Interaction, Point, Rect, Report, Ui }
+import widgets { Duplicate, Event, Extent, Interaction, Offset, Point, Rect, Report, Ui }
 
 // A square of 10 by 10, whose left edge is at x.
 pub fn square(x: Int) -> Rect { Rect { x, y: 0, width: 10, height: 10 } }
@@ -67,3 +67,7 @@ pub fn run_until_idle(edit ui: Ui<Int>, events: [Event], controls: [Control]) ->
 pub fn rect(x: Int, y: Int, width: Int, height: Int) -> Rect { Rect { x, y, width, height } }
 
 pub fn point(x: Int, y: Int) -> Point { Point { x, y } }
+
+pub fn extent(width: Int, height: Int) -> Extent { Extent { width, height } }
+
+pub fn offset(x: Int, y: Int) -> Offset { Offset { x, y } }

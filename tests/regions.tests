@@ -1,5 +1,5 @@
 import widgets { Frame, Id, Offset, Point, Rect, Ui }
-import ./helpers { point, rect }
+import ./helpers { extent, point, rect }
 
 // What's hovered at this point, once these controls have been shown.
 fn hovered_at(where_to: Point, declare: fn(edit Frame<Int>)) -> Text {
@@ -19,7 +19,7 @@ test "a region ranks as one control, and its contents only among themselves" {
 
   expect expected == hovered_at(point(x, y), (edit frame) => {
     frame.control("dialog", rect(0, 0, 20, 20), 2)
-    frame.region("list", rect(0, 0, 100, 30), 1, (edit list, _) => {
+    frame.region("list", rect(0, 0, 100, 30), extent(100, 100), 1, (edit list, _) => {
       list.control("high", rect(0, 0, 40, 100), 9)
       list.control("low", rect(0, 0, 60, 100), -9)
     })
@@ -31,7 +31,7 @@ test "a region ranks as one control, and its contents only among themselves" {
 test "a region with no layer is on layer 0" {
   layer = each(0, -1)
   expect (if layer == 0 { "later" } else { "list" }) == hovered_at(point(5, 5), (edit frame) => {
-    frame.region("list", rect(0, 0, 10, 10), (edit _, _) => {})
+    frame.region("list", rect(0, 0, 10, 10), extent(100, 100), (edit _, _) => {})
     frame.control("later", rect(0, 0, 10, 10), layer)
   })
 }
@@ -46,8 +46,8 @@ test "contents are placed from the corner, and clipped to every viewport around 
   )
 
   expect expected == hovered_at(point(x, y), (edit frame) => {
-    frame.region("page", rect(10, 10, 100, 50), (edit page, _) => {
-      page.region("inner", rect(0, 20, 50, 40), (edit inner, view) => {
+    frame.region("page", rect(10, 10, 100, 50), extent(100, 100), (edit page, _) => {
+      page.region("inner", rect(0, 20, 50, 40), extent(100, 100), (edit inner, view) => {
         expect view.corner == Offset { x: 10, y: 30 } and view.visible == rect(10, 30, 50, 30)
         inner.control("button", rect(2, 2, 500, 500))
       })
@@ -59,7 +59,7 @@ test "a hidden control still counts as declared, and its drag is in window coord
   var ui = Ui<Int>.new()
   for step in 0..3 {
     report = ui.frame(if step == 1 { [:press(point(55, 65))] } else { [] }, (edit frame) => {
-      frame.region("list", rect(50, 60, 10, 10), (edit list, _) => {
+      frame.region("list", rect(50, 60, 10, 10), extent(100, 100), (edit list, _) => {
         if step == 0 { list.remember("row", 0) = 7 }
         row = list.control("row", rect(0, if step == 2 { 99 } else { 0 }, 10, 10))
         if step > 0 {
@@ -78,12 +78,12 @@ data Broken {}
 
 test "a region passes on what its contents return or fail with, and is closed either way" {
   expect "after" == hovered_at(point(5, 5), (edit frame) => {
-    expect frame.region("fine", rect(50, 50, 9, 9), (edit _, _) => 7) == 7
-    expect frame.region("broken", rect(70, 70, 9, 9), (edit _, _) => {
+    expect frame.region("fine", rect(50, 50, 9, 9), extent(100, 100), (edit _, _) => 7) == 7
+    expect frame.region("broken", rect(70, 70, 9, 9), extent(100, 100), (edit _, _) => {
       fail Broken {}
     }) fails Broken {}
 
-    frame.region("after", rect(0, 0, 9, 9), (edit _, view) => {
+    frame.region("after", rect(0, 0, 9, 9), extent(100, 100), (edit _, view) => {
       expect view.corner == Offset { x: 0, y: 0 } and view.visible == rect(0, 0, 9, 9)
     })
   })
