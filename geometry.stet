@@ -5,6 +5,9 @@ pub type Coordinate = Int where -0x8000_0000 <= it <= 0x7fff_ffff
 
 pub data Point { x: Coordinate, y: Coordinate }
 
+// How far one turn of the wheel scrolls. Positive distances increase a region's offset.
+pub data Distance { x: Coordinate, y: Coordinate }
+
 // The way from one place to another, which may be longer than 32 bits.
 pub data Offset { x: Int, y: Int }
 

@@ -1,11 +1,12 @@
 // Input that has arrived, and that no frame has acted on yet.
 
-import ./geometry { Point }
+import ./geometry { Distance, Point }
 import ./proofs/strokes { Stroke, position_of, strokes_of }
 
 // `leave` says that the pointer has left the window, which doesn't end a hold. `cancel` ends one
-// without a click, and is for when the window loses the focus or a touch is interrupted.
-pub type Event = move(Point) | press(Point) | release(Point) | leave | cancel
+// without a click, and is for when the window loses the focus or a touch is interrupted. A wheel
+// happens wherever the pointer is when it arrives.
+pub type Event = move(Point) | press(Point) | release(Point) | leave | cancel | wheel(Distance)
 
 // The pointer keeps its last point when it leaves the window, since a drag stays there.
 pub data Cursor { last_point: Point, is_in_window: Bool }
@@ -24,10 +25,16 @@ pub fn Cursor.position(self) -> Point? {
 // A change of the button's state, each of which gets a frame of its own.
 pub type Change = press(Point) | release(Point) | cancel(Cursor)
 
+// A wheel, where it found the pointer, and how many changes had ever been queued when it arrived.
+pub data Wheel { distance: Distance, cursor: Cursor, changes_before: Int }
+
 // Presses alternate with their endings. Moves aren't queued, since each change has its own position
-// and only the newest position matters after those.
+// and only the newest position matters after those. Wheels wait apart from the changes, so that a
+// press can see its release however many lie between them.
 pub type Queue {
   changes: Deque<Change> = Deque(),
+  wheels: Deque<Wheel> = Deque(),
+  change_count: Int = 0,
   pub readonly newest: Cursor = Cursor.unseen(),
   ends_pressed: Bool = false,
 
@@ -52,10 +59,12 @@ fn Queue.push(edit self, event: Event) {
     :move(point) => @newest = Cursor.at(point)
     :leave => @newest.is_in_window = false
     :cancel => @end_press(:cancel(@newest))
+    :wheel(distance) =>
+      @wheels.push_back(Wheel { distance, cursor: @newest, changes_before: @change_count })
     :press(point) => {
       // If the button is already down, its release was lost, perhaps outside the window.
       @end_press(:cancel(@newest))
-      @changes.push_back(:press(point))
+      @push_change(:press(point))
       @ends_pressed = true
       @newest = Cursor.at(point)
     }
@@ -67,9 +76,27 @@ fn Queue.push(edit self, event: Event) {
 }
 
 fn Queue.end_press(edit self, ending: Change) {
-  if @ends_pressed { @changes.push_back(ending) }
+  if @ends_pressed { @push_change(ending) }
   @ends_pressed = false
 }
+
+fn Queue.push_change(edit self, change: Change) {
+  @changes.push_back(change)
+  @change_count += 1
+}
+
+// Takes the wheels that arrived before the next change.
+pub fn Queue.pop_wheels(edit self) -> List<Wheel> {
+  var wheels = List<Wheel>()
+  while @is_wheel_next() and @wheels.pop_front() is some(wheel) { wheels.push(wheel) }
+  wheels
+}
+
+pub fn Queue.is_wheel_next(self) -> Bool {
+  @wheels.first() is some(wheel) and i128(wheel.changes_before) + @changes.size == @change_count
+}
+
+pub fn Queue.is_empty(self) -> Bool { @changes.is_empty() and @wheels.is_empty() }
 
 pub fn Queue.pop(edit self) -> Change? {
   claim if (old self).is_valid() { @is_valid() }
@@ -77,6 +104,7 @@ pub fn Queue.pop(edit self) -> Change? {
   @changes.pop_front()
 }
 
+// The next change, which may be behind some wheels.
 pub fn Queue.next(self) -> Change? { try @changes.first() }
 
 // The queue holds the presses and endings of the events so far, apart from those that were taken.

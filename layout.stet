@@ -66,7 +66,7 @@ pub fn Layout.control_at(self, point: Point) -> Id? { @areas[try @area_at(point)
 
 // This only looks inside a region that's on top at the point. That's what clips its contents, and
 // ranks them all as one control.
-fn Layout.area_at(self, point: Point) -> Size? {
+pub fn Layout.area_at(self, point: Point) -> Size? {
   var found: Size? = none, inner = point
   while find_top(@areas, found, inner) is some(index) {
     found = index

@@ -12,6 +12,9 @@ pub fn Memory.new() -> Memory<State> { Memory { entries: Map() } }
 // Reads a value, which doesn't count as using it.
 pub fn Memory.get(self, id: Id) -> read State? { (try @entries.get(id)).value }
 
+// Returns a value in place, which doesn't count as using it either.
+pub fn Memory.place_of(self, id: Id) -> edit State? { (try @entries.get(id)).value }
+
 // Returns the value in place, after storing `initial` if there was none.
 pub fn Memory.remember(edit self, id: Id, take initial: State) -> edit State {
   edit entry = @entries.get_or_insert(id, Entry { value: initial, age: 0 })

@@ -2,7 +2,7 @@
 
 import ./geometry { Offset, Point }
 import ./id { Id }
-import ./input { Cursor, Event, Queue }
+import ./input { Cursor, Event, Queue, Wheel }
 import ./layout { Layout }
 import ./proofs/strokes { Stroke, position_of, strokes_of }
 
@@ -16,7 +16,7 @@ pub data Activity { id: Id, phase: Phase, drag: Drag }
 
 // What the pointer does in one frame. It's settled before any control is declared, so it can't
 // depend on their order.
-pub data Signals { position: Point?, hovered: Id?, activity: Activity? }
+pub data Signals { position: Point?, hovered: Id?, activity: Activity?, wheels: List<Wheel> }
 
 pub data Hold {
   id: Id,
@@ -37,8 +37,8 @@ pub type Pointer {
   pub readonly hovered: Id? = none,
 
   // The frame that reports a click may be declared partly before the caller reacts to it. So a
-  // press waits for the layout of the frame after that one, and likewise for the first layout of
-  // all.
+  // press or a wheel waits for the layout of the frame after that one, and likewise for the first
+  // layout of all.
   is_layout_stale: Bool = true,
 
   // The caller may react to this frame's input after it has drawn what that reaction changes.
@@ -80,8 +80,9 @@ pub fn Pointer.begin_frame(edit self, events: [Event], shown: Layout) -> Signals
 
   @queue.push_all(events)
 
-  must_wait = @is_layout_stale and @queue.next() is some(:press(_))
-  change = if must_wait { none } else { @queue.pop() }
+  must_wait = @is_layout_stale and not @queue.is_empty()
+  wheels = if must_wait { List<Wheel>() } else { @queue.pop_wheels() }
+  change = if must_wait or not wheels.is_empty() { none } else { @queue.pop() }
   @is_layout_stale = change is some(:release(_) | :cancel(_))
 
   activity = match change {
@@ -92,16 +93,16 @@ pub fn Pointer.begin_frame(edit self, events: [Event], shown: Layout) -> Signals
       @end_hold(:canceled)
     }
     none => {
-      if not must_wait { @cursor = @queue.newest }
+      if not must_wait { @cursor = wheels.last()?.cursor else @queue.newest }
       @follow(:held)
     }
   }
 
   hovered = @find_hovered(shown)
   was_dragged = activity is some(it) and it.drag.step != Offset { x: 0, y: 0 }
-  @had_effect = change is not none or was_dragged or hovered != @hovered
+  @had_effect = change is not none or not wheels.is_empty() or was_dragged or hovered != @hovered
   @hovered = hovered
-  Signals { position: @cursor.position(), hovered, activity }
+  Signals { position: @cursor.position(), hovered, activity, wheels }
 }
 
 // Takes the hold away from a control that this frame didn't declare.
@@ -117,7 +118,7 @@ pub fn Pointer.end_frame(edit self, declared: Layout) {
 
 // Whether another frame could look different from the one that just ended, without any new input.
 pub fn Pointer.needs_frame(self, declared: Layout) -> Bool {
-  @had_effect or @queue.next() is not none or @find_hovered(declared) != @hovered
+  @had_effect or not @queue.is_empty() or @find_hovered(declared) != @hovered
 }
 
 // While the button is down, only the holder can be hovered.

@@ -1,6 +1,9 @@
-// How far a region has scrolled, and how far it may.
+// How far a region has scrolled, how far it may, and how the wheel moves it.
 
-import ./geometry { Coordinate, Extent, Offset, Point, Viewport }
+import ./geometry { Coordinate, Distance, Extent, Offset, Point, Viewport }
+import ./input { Wheel }
+import ./layout { Layout }
+import ./memory { Memory }
 
 type Length = Int where 0 <= it <= 0x7fff_ffff
 
@@ -23,4 +26,42 @@ pub fn Scroll.fitted(self, viewport: Viewport, content: Extent, jump_to: Offset?
 fn fit(wanted: Int, viewport: Coordinate, content: Coordinate) -> Axis {
   limit = max(content - max(viewport, 0), 0)
   Axis { offset: wanted.clamp(0, limit), limit }
+}
+
+// Applies the wheels one by one, all by the same layout, and returns what no region used.
+pub fn turn_wheels(edit scrolls: Memory<Scroll>, wheels: [Wheel], shown: Layout) -> Offset {
+  var unused = Offset { x: 0, y: 0 }
+  for wheel in wheels {
+    rest = turn_wheel(edit scrolls, wheel, shown)
+    unused = Offset { x: add(unused.x, rest.x), y: add(unused.y, rest.y) }
+  }
+
+  unused
+}
+
+fn add(total: Int, distance: Coordinate) -> Int {
+  total.checked_add(distance) else panic("fewer than 2^32 wheels share a frame")
+}
+
+// Offers a wheel to each region around the control on top, from the inside out.
+fn turn_wheel(edit scrolls: Memory<Scroll>, wheel: Wheel, shown: Layout) -> Distance {
+  point = wheel.cursor.position() else return wheel.distance
+  var rest = wheel.distance, next = shown.area_at(point)
+  while next is some(index) {
+    area = shown.areas[index]
+    next = area.parent
+    if area.offset is not none and area.owner is some(id) {
+      edit scroll = scrolls.place_of(id) else panic("the last frame's regions aren't retired yet")
+      rest = Distance { x: scroll.x.move_by(rest.x), y: scroll.y.move_by(rest.y) }
+    }
+  }
+
+  rest
+}
+
+// Moves as far as the limits allow, and returns the rest of the distance.
+fn Axis.move_by(edit self, distance: Coordinate) -> Coordinate {
+  wanted = @offset + distance
+  @offset = wanted.clamp(0, @limit)
+  wanted - @offset
 }

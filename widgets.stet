@@ -13,9 +13,10 @@ import ./input
 import ./layout { Layout }
 import ./memory { Memory }
 import ./pointer { Pointer, Signals }
-import ./scroll { Scroll }
+import ./scroll { Scroll, turn_wheels }
 
 pub type Coordinate = geometry.Coordinate
+pub type Distance = geometry.Distance
 pub type Drag = pointer.Drag
 pub type Event = input.Event
 pub type Extent = geometry.Extent
@@ -84,6 +85,9 @@ pub data Report {
 
   // One entry for each declaration that repeated an earlier one, in order.
   duplicates: List<Duplicate>,
+
+  // The total distance of this frame's wheels that no region could use.
+  unused_wheel: Offset = Offset { x: 0, y: 0 },
 }
 
 // Everything that lasts from one frame to the next. State is the type of what controls remember.
@@ -113,13 +117,15 @@ pub fn Ui.new(grace_frames: Size = 0) -> Ui<State> {
 pub fn Ui.remembered(self, id: Id) -> read State? { @memory.get(id) }
 
 // Runs one frame. `events` is the input since the last frame, oldest first, and `declare` declares
-// every control. A frame acts on at most one press or release, and keeps the rest for later frames.
+// every control. A frame acts on at most one press, release or run of wheels, and keeps the rest
+// for later frames.
 pub fn Ui.frame(edit self, events: [Event], declare: fn(edit Frame<State>)) -> Report {
   // A control that this frame didn't declare doesn't hold the pointer.
   claim result.holder == @holder()
   claim if @holder() is some(id) { @shown.has(id) }
 
   signals = @pointer.begin_frame(events, @shown)
+  unused_wheel = turn_wheels(edit @scrolls, signals.wheels, @shown)
   var frame = Frame<State> {
     signals,
     memory: replace(edit @memory, Memory.new()),
@@ -140,6 +146,7 @@ pub fn Ui.frame(edit self, events: [Event], declare: fn(edit Frame<State>)) -> R
     hovered: @pointer.hovered,
     holder: @pointer.holder(),
     duplicates: frame.duplicates,
+    unused_wheel,
   }
 }
 

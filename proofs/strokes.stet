@@ -41,6 +41,7 @@ spec fn Stroke.after(self, event: Event) -> Stroke {
     :release(point) => Stroke { ..self, point, has_left: false, ending: :released }
     :press(_) | :cancel => Stroke { ..self, ending: :canceled }
     :leave => Stroke { ..self, has_left: true }
+    :wheel(_) => self
   }
 }
 
@@ -49,7 +50,7 @@ pub spec fn position_of(events: [Event]) -> Point? {
   match try events.last() {
     :move(point) | :press(point) | :release(point) => point
     :leave => none
-    :cancel => position_of(events[..events.size - 1])
+    :cancel | :wheel(_) => position_of(events[..events.size - 1])
   }
 }
 

@@ -1,4 +1,4 @@
-import widgets { Duplicate, Event, Extent, Interaction, Offset, Point, Rect, Report, Ui }
+import widgets { Distance, Duplicate, Event, Extent, Interaction, Offset, Point, Rect, Report, Ui }
 
 // A square of 10 by 10, whose left edge is at x.
 pub fn square(x: Int) -> Rect { Rect { x, y: 0, width: 10, height: 10 } }
@@ -71,3 +71,5 @@ pub fn point(x: Int, y: Int) -> Point { Point { x, y } }
 pub fn extent(width: Int, height: Int) -> Extent { Extent { width, height } }
 
 pub fn offset(x: Int, y: Int) -> Offset { Offset { x, y } }
+
+pub fn wheel(x: Int, y: Int) -> Event { :wheel(Distance { x, y }) }
