@@ -1,49 +1,125 @@
 // Runs random sessions against the rules, written plainly.
-import widgets { Drag, Duplicate, Event, Id, Interaction, Offset, Point, Rect, Report, Ui }
-import ./helpers { square }
-import ./sessions { Answers, Call, Name, Step, Told, Turn, run_turn, turns_of }
+import widgets {
+  Distance, Drag, Duplicate, Event, Id, Interaction, Offset, Point, Rect, Report, Ui, View,
+}
+import ./helpers { offset, square }
+import ./sessions { Answers, Call, Name, Region, Step, Told, Turn, Widget, run_turn, turns_of }
 
-data Placed { id: Id, rect: Rect, layer: Int }
+// A control as it lies in the window. Its rank has the layer and the number of each region around
+// it, outermost first, and then its own.
+data Placed { id: Id, is_first: Bool, rect: Rect, rank: List<(Int, Int)>, regions: List<Scroller> }
+
+// A region that takes the wheel.
+data Scroller { id: Id, limit: Offset }
+
+// What the regions around a call do to it. They're listed innermost first.
+data Surroundings {
+  path: List<Text> = [],
+  corner: Offset = Offset { x: 0, y: 0 },
+  viewports: List<Rect> = [],
+  rank: List<(Int, Int)> = [],
+  regions: List<Scroller> = [],
+}
 
 // A frame's calls, with each name spelled out in full.
 data Listing {
+  offsets: Map<Id, Offset>,
   controls: List<Placed> = [],
   counted: List<Id> = [],
   scopes: List<Id> = [],
   duplicates: List<Duplicate> = [],
   has_request: Bool = false,
+
+  // Each region's position in `controls`, and what it's told besides its interaction.
+  views: List<(Int, View)> = [],
 }
 
-fn Listing.add(edit self, path: [Text], calls: [Call]) {
+fn Listing.add(edit self, around: Surroundings, calls: [Call]) {
   for call in calls {
     match call {
-      :control(it) => {
-        id = id_of(path, it.name)
-        if @controls.any(earlier => earlier.id == id) { @duplicates.push(:control(id)) }
-        @controls.push(Placed { id, rect: it.rect(), layer: it.layer })
-      }
-      :count(name) => @counted.push(id_of(path, name))
+      :control(it) => @add_control(around, it)
+      :count(name) => @counted.push(id_of(around.path, name))
       :request_frame => @has_request = true
-      :scope(it) => {
-        id = id_of(path, it.name)
-        if @scopes.has(id) { @duplicates.push(:scope(id)) }
-        @scopes.push(id)
-        @add(id.names, it.calls)
-      }
+      :scope(it) => @add_scope(around, it.name, it.calls)
+      :region(it) => @add_region(around, it)
     }
   }
 }
 
+fn Listing.add_control(edit self, around: Surroundings, widget: Widget) {
+  id = id_of(around.path, widget.name)
+  is_first = not @controls.any(earlier => earlier.id == id)
+  if not is_first { @duplicates.push(:control(id)) }
+
+  var rect = widget.rect()
+  rect.x += around.corner.x
+  rect.y += around.corner.y
+  for viewport in around.viewports { rect = overlap(rect, viewport) }
+  rank = around.rank + [(widget.layer, @controls.size)]
+  @controls.push(Placed { id, is_first, rect, rank, regions: around.regions })
+}
+
+fn Listing.add_scope(edit self, around: Surroundings, name: Name, calls: [Call]) {
+  id = id_of(around.path, name)
+  if @scopes.has(id) { @duplicates.push(:scope(id)) }
+  @scopes.push(id)
+  @add(Surroundings { ..around, path: id.names }, calls)
+}
+
+fn Listing.add_region(edit self, around: Surroundings, region: Region) {
+  index = @controls.size
+  @add_control(around, region.widget)
+  edit own = @controls[index]
+  viewport = region.widget.rect()
+  var scrolled = offset(0, 0)
+  if own.is_first {
+    limit = offset(
+      max(0, max(0, region.content.width) - max(0, viewport.width)),
+      max(0, max(0, region.content.height) - max(0, viewport.height)),
+    )
+
+    scrolled = bounded(region.jump() else @offsets.get(own.id) else offset(0, 0), limit)
+    @offsets[own.id] = scrolled
+    own.regions.insert(0, Scroller { id: own.id, limit })
+  }
+
+  corner =
+    offset(around.corner.x + viewport.x - scrolled.x, around.corner.y + viewport.y - scrolled.y)
+  inside = Surroundings {
+    ..around,
+    corner,
+    viewports: around.viewports + [own.rect],
+    rank: own.rank,
+    regions: own.regions,
+  }
+
+  @views.push(
+    (index, View { interaction: Interaction {}, offset: scrolled, corner, visible: own.rect })
+  )
+  @add_scope(inside, region.widget.name, region.calls)
+}
+
+fn bounded(wanted: Offset, limit: Offset) -> Offset {
+  offset(min(max(wanted.x, 0), limit.x), min(max(wanted.y, 0), limit.y))
+}
+
+fn overlap(a: Rect, b: Rect) -> Rect {
+  (x, y) = (max(a.x, b.x), max(a.y, b.y))
+  width = max(0, min(a.x + a.width, b.x + b.width) - x)
+  Rect { x, y, width, height: max(0, min(a.y + a.height, b.y + b.height) - y) }
+}
+
 fn id_of(path: [Text], name: Name) -> Id { Id.of(path.map(each => each[..]) + [name.name]) }
 
-fn listing_of(calls: [Call]) -> Listing {
-  var listing = Listing {}
-  listing.add([], calls)
+fn listing_of(calls: [Call], offsets: Map<Id, Offset> = Map()) -> Listing {
+  var listing = Listing { offsets }
+  listing.add(Surroundings {}, calls)
   listing
 }
 
 // It keeps every event, where the package merges them.
 type Model {
+  grace_frames: Int,
   waiting: List<Event> = [],
   previous: List<Placed> = [],
   last_read: Point? = none,
@@ -58,28 +134,56 @@ type Model {
 
   // The controls that the release will be judged by, if it was waiting at the time of the press.
   judged_by: List<Placed>? = none,
+
+  offsets: Map<Id, Offset> = Map(),
+  frames_unused: Map<Id, Int> = Map(),
+
+  // What this frame's wheels left over, if it had any.
+  unused_wheel: Offset? = none,
 }
 
 fn is_inside(point: Point, rect: Rect) -> Bool {
   0 <= point.x - rect.x < rect.width and 0 <= point.y - rect.y < rect.height
 }
 
-fn id_at(controls: [Placed], pointer: Point?) -> Id? {
+fn top_at(controls: [Placed], pointer: Point?) -> Placed? {
   point = try pointer
-  under = List
-    .filled_by(controls.size, index => index)
-    .filter(index => is_inside(point, controls[index].rect))
-  top = try under.sorted_by(index => controls[index].layer).last()
-  id = controls[top].id
-  if controls[..top].any(earlier => earlier.id == id) { none } else { id }
+  try controls.filter(each => is_inside(point, each.rect)).sorted_by(each => each.rank[..]).last()
 }
 
-// Reads events up to the first that changes the button, and returns what the holder is told.
+fn id_at(controls: [Placed], pointer: Point?) -> Id? {
+  top = try top_at(controls, pointer)
+  if top.is_first { top.id } else { none }
+}
+
+fn Model.changes_button(self, event: Event) -> Bool {
+  event is :press(_) or (@is_down and event is :release(_) | :cancel)
+}
+
+fn Model.turn_wheel(edit self, distance: Distance) {
+  @pointer = @last_read
+  var rest = offset(distance.x, distance.y)
+  for region in top_at(@previous, @pointer)?.regions else [] {
+    wanted = offset(@offsets[region.id].x + rest.x, @offsets[region.id].y + rest.y)
+    reached = bounded(wanted, region.limit)
+    @offsets[region.id] = reached
+    rest = offset(wanted.x - reached.x, wanted.y - reached.y)
+  }
+
+  so_far = @unused_wheel else offset(0, 0)
+  @unused_wheel = offset(so_far.x + rest.x, so_far.y + rest.y)
+}
+
+// Reads events up to the first that changes the button, or the last of the wheels before that, and
+// returns what the holder is told.
 fn Model.read_input(edit self) -> Interaction {
   may_press = replace(edit @may_press, true)
+  @unused_wheel = none
   while not @waiting.is_empty() {
+    next = @waiting.first_where(event => event is :wheel(_) or @changes_button(event))
+    if next is not none and not may_press { return Interaction {} }
+    if @unused_wheel is not none and next is not some(:wheel(_)) { break }
     if @waiting[0] is :press(_) and @is_down { @waiting.insert(0, :cancel) }
-    if @waiting[0] is :press(_) and not may_press { return Interaction {} }
 
     event = @waiting.remove(0)
     if event is :press(_) { @path.clear() }
@@ -89,6 +193,7 @@ fn Model.read_input(edit self) -> Interaction {
     }
 
     if event is :leave { @last_read = none }
+    if event is :wheel(distance) { @turn_wheel(distance) }
     if event is :press(_) { return @press() }
     if @is_down and event is :release(_) | :cancel {
       @is_down = false
@@ -102,6 +207,12 @@ fn Model.read_input(edit self) -> Interaction {
 
   @pointer = @last_read
   Interaction { is_held: true }
+}
+
+fn Model.keep_offsets(edit self, listing: Listing) {
+  for _, edit count in @frames_unused { count += 1 }
+  for (index, _) in listing.views { @frames_unused[listing.controls[index].id] = 0 }
+  @offsets = listing.offsets.filter((id, _) => @frames_unused[id] <= @grace_frames)
 }
 
 fn Model.press(edit self) -> Interaction {
@@ -118,8 +229,7 @@ fn Model.hover_among(self, controls: [Placed]) -> Id? {
   if not @is_down or under == @holder { under } else { none }
 }
 
-fn Model.frame(edit self, turn: Turn) -> (List<Told>, Report) {
-  listing = listing_of(turn.calls)
+fn Model.frame(edit self, turn: Turn) -> (List<Told>, List<View>, Report) {
   was_down = @is_down
   was_hovered = @hovered
   before = @path.last()
@@ -133,12 +243,13 @@ fn Model.frame(edit self, turn: Turn) -> (List<Told>, Report) {
   }
 
   @hovered = @hover_among(@previous)
+  listing = listing_of(turn.calls, @offsets)
+  @keep_offsets(listing)
 
   var told = List<Told>()
   for each in listing.controls {
-    is_first = not told.any(earlier => earlier.id == each.id)
-    base = if is_first and @holder == each.id { for_holder } else { Interaction {} }
-    is_hovered = is_first and @hovered == each.id
+    base = if each.is_first and @holder == each.id { for_holder } else { Interaction {} }
+    is_hovered = each.is_first and @hovered == each.id
     told.push(Told { id: each.id, interaction: Interaction { ..base, is_hovered } })
   }
 
@@ -149,7 +260,8 @@ fn Model.frame(edit self, turn: Turn) -> (List<Told>, Report) {
 
   reasons = [
     listing.has_request,
-    @waiting.any(event => event is :press(_) or (@is_down and event is :release(_) | :cancel)),
+    @waiting.any(event => event is :wheel(_) or @changes_button(event)),
+    @unused_wheel is not none,
     @is_down != was_down,
     was_dragged,
     was_lost,
@@ -157,15 +269,27 @@ fn Model.frame(edit self, turn: Turn) -> (List<Told>, Report) {
     @hover_among(listing.controls) != @hovered,
   ]
 
-  needs_frame = reasons.has(true)
-  (told, Report { needs_frame, hovered: @hovered, holder: @holder, duplicates: listing.duplicates })
+  report = Report {
+    needs_frame: reasons.has(true),
+    hovered: @hovered,
+    holder: @holder,
+    duplicates: listing.duplicates,
+    unused_wheel: @unused_wheel else offset(0, 0),
+  }
+
+  (
+    told,
+    listing.views.map(((index, view)) => View { ..view, interaction: told[index].interaction }),
+    report,
+  )
 }
 
 test "every frame agrees with a plain model" (steps: List<Step>) {
-  var ui = Ui<Int>.new(), model = Model {}
+  grace_frames = each(0, 2)
+  var ui = Ui<Int>.new(grace_frames), model = Model { grace_frames }
   for turn in turns_of(steps) {
     (answers, report) = run_turn(edit ui, turn)
-    expect (answers.controls, report) == model.frame(turn)
+    expect (answers.controls, answers.views, report) == model.frame(turn)
     expect answers.pointer == model.pointer
   }
 }
@@ -195,9 +319,10 @@ test "a control is only held, dragged or clicked after its own press" (steps: Li
 }
 
 test "once no frame is needed, more frames would show nothing new" (steps: List<Step>) {
-  var ui = Ui<Int>.new(), press_count = 0
+  var ui = Ui<Int>.new(), press_count = 0, wheel_count = 0
   for turn in turns_of(steps) {
     press_count += turn.events.count(event => event is :press(_))
+    wheel_count += turn.events.count(event => event is :wheel(_))
     (answers, report) = run_turn(edit ui, turn)
     var later = copy ui
     if report.needs_frame {
@@ -206,7 +331,7 @@ test "once no frame is needed, more frames would show nothing new" (steps: List<
       var frame_count = 1
       while run_turn(edit later, Turn { events: [], calls }).1.needs_frame {
         frame_count += 1
-        expect frame_count <= 3 * press_count + 3
+        expect frame_count <= 3 * press_count + wheel_count + 3
       }
     } else {
       for _ in 0..3 {

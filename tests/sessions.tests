@@ -1,6 +1,8 @@
 // Makes random sessions, in which controls come, go, overlap and clash while input arrives in
 // bursts. The world is tiny, so that all of those happen often.
-import widgets { Event, Frame, Id, Interaction, Point, Rect, Report, Ui }
+import widgets {
+  Distance, Event, Extent, Frame, Id, Interaction, Offset, Point, Rect, Report, Ui, View,
+}
 
 pub type Name = a | b | c
 type Bit = Int where 0 <= it <= 1
@@ -20,13 +22,59 @@ pub data Widget { name: Name, corner: Spot, shape: Shape, layer: Int }
 // A failure is caught just outside the scope, after all of its calls.
 pub data Scope { name: Name, calls: List<Call>, does_fail: Bool }
 
-// `count` adds one to the state under its name.
-pub type Call = control(Widget) | count(Name) | request_frame | scope(Scope)
+// Less than a cell, a whole one or several, either way.
+table Amount | distance: Int {
+  still      | 0
+  little     | 3
+  cell       | 10
+  far        | 45
+  back       | -7
+  far_back   | -45
+}
 
-type Input = move(Spot) | press(Spot) | release(Spot) | click(Spot) | leave | cancel
+pub data Spin { x: Amount, y: Amount }
+
+pub table Content | width: Int | height: Int {
+  roomy           | 40         | 28
+  long            | 10         | 21
+  negative        | -1         | -1
+}
+
+// The widget is its own control, and the scope's name is the widget's.
+pub data Region {
+  widget: Widget,
+  content: Content,
+  jump_to: Spin?,
+  calls: List<Call>,
+  does_fail: Bool,
+}
+
+pub fn Region.jump(self) -> Offset? {
+  @jump_to.map(it => Offset { x: it.x.distance, y: it.y.distance })
+}
+
+// `count` adds one to the state under its name.
+pub type Call = control(Widget) | count(Name) | request_frame | scope(Scope) | region(Region)
+
+type Input =
+  | move(Spot)
+  | press(Spot)
+  | release(Spot)
+  | click(Spot)
+  | leave
+  | cancel
+  | wheel(Spin)
+  | wheel_at(Spot, Spin)
 
 // Each frame makes the calls of the one before, unless one of these changes them.
-type Change = show(List<Call>) | add(Widget) | drop_first | flip | nest(Name) | toggle_counts
+type Change =
+  | show(List<Call>)
+  | add(Widget)
+  | drop_first
+  | flip
+  | nest(Name)
+  | enclose(Widget)
+  | toggle_counts
 
 pub type Step = send(Input) | send_two(Input, Input) | change(Change) | frame | two_frames
 
@@ -48,6 +96,8 @@ fn events_of(input: Input) -> List<Event> {
     :click(spot) => events_of(:press(spot)) + events_of(:release(spot))
     :leave => [:leave]
     :cancel => [:cancel]
+    :wheel(spin) => [:wheel(Distance { x: spin.x.distance, y: spin.y.distance })]
+    :wheel_at(spot, spin) => events_of(:move(spot)) + events_of(:wheel(spin))
   }
 }
 
@@ -61,6 +111,17 @@ fn first_calls() -> List<Call> {
   [scope(:a, [scope(:b, [:control(deep)]), :control(nested)]), :control(plain)]
 }
 
+fn region(widget: Widget, calls: [Call]) -> Call {
+  :region(Region { widget, content: :roomy, jump_to: none, calls, does_fail: false })
+}
+
+// The same controls in two regions, one inside the other, and again beneath the inner one.
+fn first_regions() -> List<Call> {
+  outer = Widget { name: :c, corner: Spot { x: 0, y: 0 }, shape: :large, layer: 0 }
+  inner = Widget { name: :b, corner: Spot { x: 1, y: 0 }, shape: :large, layer: 1 }
+  [region(outer, [region(inner, first_calls())] + first_calls())]
+}
+
 fn changed(calls: [Call], change: Change) -> List<Call> {
   match change {
     :show(others) => others.first_items(4)
@@ -68,6 +129,7 @@ fn changed(calls: [Call], change: Change) -> List<Call> {
     :drop_first => calls[min(1, calls.size)..]
     :flip => calls.reversed()
     :nest(name) => [scope(name, calls)]
+    :enclose(widget) => [region(widget, calls)]
     :toggle_counts => toggle_counts(calls)
   }
 }
@@ -79,12 +141,15 @@ fn toggle_counts(calls: [Call]) -> List<Call> {
     :count(name) => :control(Widget { name, corner: Spot { x: 0, y: 0 }, shape: :large, layer: 0 })
     :request_frame => call
     :scope(it) => :scope(Scope { ..it, calls: toggle_counts(it.calls) })
+    :region(it) => :region(Region { ..it, calls: toggle_counts(it.calls) })
   })
 }
 
-// The frames that some steps describe. Idle ones at the end let the queued input play out.
+// The frames that some steps describe. Idle ones at the end let the queued input play out. A test
+// that calls this runs twice, beginning with regions and without.
 pub fn turns_of(steps: [Step]) -> List<Turn> {
-  var turns = List<Turn>(), events = List<Event>(), calls = first_calls()
+  var turns = List<Turn>(), events = List<Event>()
+  var calls = if each(false, true) { first_regions() } else { first_calls() }
   for step in steps {
     match step {
       :send(input) => events.append(events_of(input))
@@ -104,7 +169,12 @@ pub fn turns_of(steps: [Step]) -> List<Turn> {
 pub data Told { id: Id, interaction: Interaction }
 
 // What a frame's calls returned, in their order.
-pub data Answers { pointer: Point?, controls: List<Told> = [], counts: List<Int> = [] }
+pub data Answers {
+  pointer: Point?,
+  controls: List<Told> = [],
+  counts: List<Int> = [],
+  views: List<View> = [],
+}
 
 data Broken {}
 
@@ -135,6 +205,17 @@ fn make_calls(edit frame: Frame<Int>, calls: [Call], edit answers: Answers) {
         make_calls(edit inner, it.calls, edit answers)
         if it.does_fail { fail Broken {} }
       }) catch _ {}
+      :region(it) => {
+        Widget { name, layer, .. } = it.widget
+        id = frame.id(name.name)
+        content = Extent { width: it.content.width, height: it.content.height }
+        frame.region(name.name, it.widget.rect(), content, layer, it.jump(), (edit inner, view) => {
+          answers.controls.push(Told { id, interaction: view.interaction })
+          answers.views.push(view)
+          make_calls(edit inner, it.calls, edit answers)
+          if it.does_fail { fail Broken {} }
+        }) catch _ {}
+      }
     }
   }
 }
