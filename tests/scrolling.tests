@@ -1,0 +1,95 @@
+// The harms that scrolling must never do, tested without the model.
+import widgets { Event, Offset, Point, Rect, Ui }
+import ./helpers { extent, offset, point, rect, wheel }
+
+type Small = Int where -40 <= it <= 40
+type Place = Int where 0 <= it <= 11
+type FrameCount = Int where 0 <= it <= 2
+type Input = move(Place) | press(Place) | release(Place) | wheel(Small, Small) | leave | cancel
+
+// An event, and how many frames run before the next one arrives.
+data Arrival { input: Input, frames_after: FrameCount }
+
+fn Arrival.event(self) -> Event {
+  match @input {
+    :move(y) => :move(point(5, y))
+    :press(y) => :press(point(5, y))
+    :release(y) => :release(point(5, y))
+    :wheel(x, y) => wheel(x, y)
+    :leave => :leave
+    :cancel => :cancel
+  }
+}
+
+// Sends the events to a new interface, and then runs only the frames that it asks for.
+fn deliver(arrivals: [Arrival], run_frame: fn(edit Ui<Int>, [Event]) -> Bool) {
+  var ui = Ui<Int>.new(), events = List<Event>()
+  for arrival in arrivals {
+    events.push(arrival.event())
+    for _ in 0..arrival.frames_after { _ = run_frame(edit ui, replace(edit events, [])) }
+  }
+
+  while run_frame(edit ui, replace(edit events, [])) {}
+}
+
+test "a press lands on the row that the wheels before it scrolled to" (arrivals: List<Arrival>) {
+  var expected = List<Int>(), scrolled = 0, pointer: Int? = none
+  for arrival in arrivals {
+    if arrival.input is :move(y) | :press(y) | :release(y) { pointer = y }
+    if arrival.input is :leave { pointer = none }
+    if pointer is some(y) and y < 10 {
+      if arrival.input is :wheel(_, distance) { scrolled = (scrolled + distance).clamp(0, 40) }
+      if arrival.input is :press(_) { expected.push(scrolled + y) }
+    }
+  }
+
+  var pressed = List<Int>()
+  deliver(arrivals, (edit ui, events) => {
+    report = ui.frame(events, (edit frame) => {
+      frame.region("list", rect(0, 0, 10, 10), extent(10, 50), (edit list, _) => {
+        for row in 0..50 {
+          if list.control("{row}", rect(0, row, 10, 1)).was_pressed { pressed.push(row) }
+        }
+      })
+    })
+
+    report.needs_frame
+  })
+
+  expect pressed == expected
+}
+
+fn plus(a: Offset, b: Offset) -> Offset { offset(a.x + b.x, a.y + b.y) }
+
+test "no distance is lost or doubled, and nothing hidden responds" (arrivals: List<Arrival>) {
+  var moved = offset(0, 0), unused = offset(0, 0), drawn = List<Rect>()
+  deliver(arrivals, (edit ui, events) => {
+    report = ui.frame(events, (edit frame) => {
+      frame.region("page", rect(0, 1, 10, 10), extent(13, 18), (edit page, outer) => {
+        page.region("inner", rect(2, 4, 9, 9), extent(30, 30), (edit inner, view) => {
+          expect 0 <= outer.offset.x <= 3 and 0 <= outer.offset.y <= 8
+          expect 0 <= view.offset.x <= 21 and 0 <= view.offset.y <= 21
+          moved = plus(outer.offset, view.offset)
+
+          // This fills the content and more, so only the viewports limit it.
+          it = inner.control("canvas", rect(-99, -99, 999, 999))
+          if it.is_hovered or it.was_pressed {
+            expect inner.pointer() is some(here) and drawn.all(each => each.contains(here))
+          }
+
+          drawn = [rect(0, 1, 10, 10), rect(outer.corner.x + 2, outer.corner.y + 4, 9, 9)]
+        })
+      })
+    })
+
+    unused = plus(unused, report.unused_wheel)
+    report.needs_frame
+  })
+
+  var came_in = offset(0, 0)
+  for arrival in arrivals {
+    if arrival.input is :wheel(x, y) { came_in = plus(came_in, offset(x, y)) }
+  }
+
+  expect plus(moved, unused) == came_in
+}
