@@ -1,7 +1,9 @@
 // Input that has arrived, and that no frame has acted on yet.
 
 import ./geometry { Distance, Point }
-import ./proofs/strokes { Stroke, position_of, strokes_of }
+import ./proofs/strokes {
+  Spin, Stroke, count_changes, position_of, spins_ahead_of, spins_of, strokes_of,
+}
 
 // `leave` says that the pointer has left the window, which doesn't end a hold. `cancel` ends one
 // without a click, and is for when the window loses the focus or a touch is interrupted. A wheel
@@ -46,13 +48,13 @@ pub fn Queue.new() -> Queue { Queue {} }
 
 pub fn Queue.push_all(edit self, events: [Event]) {
   claim @received == old @received + events
-  claim if (old self).is_valid() { @is_valid() and @taken() == (old self).taken() }
+  claim if (old self).is_valid() { @is_valid() and @has_taken_like(old self) }
 
   for event in events { @push(event) }
 }
 
 fn Queue.push(edit self, event: Event) {
-  claim if (old self).is_valid() { @is_valid() and @taken() == (old self).taken() }
+  claim if (old self).is_valid() { @is_valid() and @has_taken_like(old self) }
 
   @received = proof_only(@received + [event])
   match event {
@@ -87,19 +89,35 @@ fn Queue.push_change(edit self, change: Change) {
 
 // Takes the wheels that arrived before the next change.
 pub fn Queue.pop_wheels(edit self) -> List<Wheel> {
+  claim @received == old @received and @newest == old @newest and @taken() == (old self).taken()
+  claim if (old self).is_valid() {
+    @is_valid()
+      and @wheels_taken() == spins_ahead_of(@received, @taken())
+      and are_wheels(result, spins_of(@received)[(old self).wheels_taken()..@wheels_taken()])
+  }
+
   var wheels = List<Wheel>()
-  while @is_wheel_next() and @wheels.pop_front() is some(wheel) { wheels.push(wheel) }
+  while @is_wheel_next() and @wheels.pop_front() is some(wheel) {
+    invariant wheels + @wheels.items() == old @wheels.items()
+    invariant every it in wheels { it.changes_before + @changes.size == @change_count }
+
+    wheels.push(wheel)
+  }
+
   wheels
 }
 
-pub fn Queue.is_wheel_next(self) -> Bool {
+fn Queue.is_wheel_next(self) -> Bool {
   @wheels.first() is some(wheel) and i128(wheel.changes_before) + @changes.size == @change_count
 }
 
 pub fn Queue.is_empty(self) -> Bool { @changes.is_empty() and @wheels.is_empty() }
 
 pub fn Queue.pop(edit self) -> Change? {
-  claim if (old self).is_valid() { @is_valid() }
+  claim if (old self).is_valid()
+      and (old self).wheels_taken() == spins_ahead_of(@received, (old self).taken()) {
+    @is_valid()
+  }
 
   @changes.pop_front()
 }
@@ -115,6 +133,41 @@ pub spec fn Queue.is_valid(self) -> Bool {
     and (not @ends_pressed or (strokes.last() is some(it) and @newest.is_at_end_of(it)))
     and @taken() >= 0
     and every index in 0..@changes.size { is_change(@changes[index], strokes, @taken() + index) }
+    and @has_the_wheels()
+}
+
+// It also holds the wheels that weren't taken. None was taken ahead of its turn, or passed over.
+spec fn Queue.has_the_wheels(self) -> Bool {
+  spins = spins_of(@received)
+  @change_count == count_changes(@received)
+    and @wheels_taken() >= 0
+    and (every index in 0..@wheels.size {
+      is_wheel(@wheels[index], spins[@wheels_taken() + index])
+    })
+    and every index, spin in spins {
+      if index < @wheels_taken() {
+        spin.changes_before <= @taken()
+      } else {
+        spin.changes_before >= @taken()
+      }
+    }
+}
+
+pub spec fn Queue.wheels_taken(self) -> Int { spins_of(@received).size - @wheels.size }
+
+spec fn Queue.has_taken_like(self, other: Queue) -> Bool {
+  @taken() == other.taken() and @wheels_taken() == other.wheels_taken()
+}
+
+pub spec fn are_wheels(wheels: [Wheel], spins: [Spin]) -> Bool {
+  wheels.size == spins.size and every index, wheel in wheels { is_wheel(wheel, spins[index]) }
+}
+
+spec fn is_wheel(wheel: Wheel, spin: Spin) -> Bool {
+  wheel.distance == spin.distance
+    and wheel.cursor.position() == spin.position
+    and wheel.changes_before == spin.changes_before
+    and if spin.stroke is some(it) and it.ending is none { wheel.cursor.is_at_end_of(it) }
 }
 
 // How many presses and endings have left the queue.
@@ -138,5 +191,5 @@ spec fn Cursor.is_at_end_of(self, stroke: Stroke) -> Bool {
   @last_point == stroke.point and @is_in_window != stroke.has_left
 }
 
-// Nothing is queued, and the last event left the button up.
+// No change is queued, and the last event left the button up.
 pub spec fn Queue.is_at_rest(self) -> Bool { @changes.size == 0 and not @ends_pressed }

@@ -2,9 +2,9 @@
 
 import ./geometry { Offset, Point }
 import ./id { Id }
-import ./input { Cursor, Event, Queue, Wheel }
+import ./input { Cursor, Event, Queue, Wheel, are_wheels }
 import ./layout { Layout }
-import ./proofs/strokes { Stroke, position_of, strokes_of }
+import ./proofs/strokes { Spin, Stroke, position_of, spins_ahead_of, spins_of, strokes_of }
 
 // The path of a hold. Its steps add up to the way from `origin` to `position`.
 pub data Drag { origin: Point, position: Point, step: Offset }
@@ -73,6 +73,10 @@ pub fn Pointer.begin_frame(edit self, events: [Event], shown: Layout) -> Signals
       and @has_played(old self, play)
       and @hold == play.hold
       and result.activity == play.activity
+      and are_wheels(
+        result.wheels,
+        spins_of(@received())[(old self).wheels_played()..@wheels_played()],
+      )
   }
 
   claim result.position == @position()
@@ -172,18 +176,38 @@ pub spec fn Pointer.next_stroke(self, events: [Event]) -> Stroke? {
   strokes_of(@received() + events).get(@finished())
 }
 
-// A press or an ending has arrived that no frame has acted on.
+pub spec fn Pointer.wheels_played(self) -> Int { @queue.wheels_taken() }
+
+// How many wheels are ahead of the next press or ending, and haven't been played.
+pub spec fn Pointer.wheels_due(self, events: [Event]) -> Int {
+  spins_ahead_of(@received() + events, @queue.taken()) - @wheels_played()
+}
+
+// The last of those.
+spec fn Pointer.last_due(self, events: [Event]) -> Spin? {
+  if @wheels_due(events) <= 0 { return none }
+  spins_of(@received() + events).get(@wheels_played() + @wheels_due(events) - 1)
+}
+
+// A press, an ending or a wheel has arrived that no frame has acted on.
 pub spec fn Pointer.is_behind(self) -> Bool {
-  @next_stroke([]) is some(it) and (not @is_down or it.ending is not none)
+  (@next_stroke([]) is some(it) and (not @is_down or it.ending is not none))
+    or @wheels_played() < spins_of(@received()).size
 }
 
 // The button is down from the frame of a stroke's press to that of its ending, and so is any hold.
 pub spec fn Pointer.is_valid(self) -> Bool {
-  @queue.is_valid() and @is_down == (@queue.taken() % 2 == 1) and (@hold is none or @is_down)
+  @queue.is_valid()
+    and @is_down == (@queue.taken() % 2 == 1)
+    and (@hold is none or @is_down)
+    and not (@is_down and @is_layout_stale)
 }
 
 // All input has been acted on, and the button is up.
-pub spec fn Pointer.is_at_rest(self) -> Bool {
+pub spec fn Pointer.is_at_rest(self) -> Bool { @is_button_at_rest() and not @is_behind() }
+
+// The same, though wheels may be waiting.
+pub spec fn Pointer.is_button_at_rest(self) -> Bool {
   @queue.is_at_rest() and not @is_down and @hold is none
 }
 
@@ -192,9 +216,13 @@ pub spec fn Pointer.may_press(self) -> Bool { not @is_layout_stale }
 // Where the last frame put the pointer.
 pub spec fn Pointer.position(self) -> Point? { @cursor.position() }
 
-// The pointer trails the real one only in the frame of a press or an ending, or while a press
-// waits.
+// The pointer trails the real one only in the frame of a press, an ending or some wheels, or
+// while a press or a wheel waits.
 pub spec fn Pointer.next_position(self, events: [Event]) -> Point? {
+  if @last_due(events) is some(spin) {
+    return if @may_press() { spin.position } else { @position() }
+  }
+
   newest = position_of(@received() + events)
   stroke = @next_stroke(events) else return newest
   if @is_down {
@@ -210,10 +238,18 @@ pub spec data Play {
   hold: Hold? = none,
   is_down: Bool = false,
   has_ended: Bool = false,
+  wheel_count: Int = 0,
 }
 
-// A stroke begins only once the one before it has ended, and the layout has caught up.
+// A stroke begins only once the one before it has ended, and the layout has caught up. Wheels
+// that are due come first, and take a hold only as far as the last of them.
 pub spec fn Pointer.next_play(self, events: [Event], shown: Layout) -> Play {
+  if @last_due(events) is some(spin) {
+    if not @may_press() { return Play {} }
+    play = if @is_down and spin.stroke is some(it) { continued(@hold, it, shown) } else { Play {} }
+    return Play { ..play, wheel_count: @wheels_due(events) }
+  }
+
   stroke = @next_stroke(events) else return Play {}
   if @is_down { return continued(@hold, stroke, shown) }
   if @may_press() { begun(stroke, shown) } else { Play {} }
@@ -262,5 +298,6 @@ spec fn continued(before: Hold?, stroke: Stroke, shown: Layout) -> Play {
 pub spec fn Pointer.has_played(self, before: Pointer, play: Play) -> Bool {
   @is_down == play.is_down
     and @may_press() != play.has_ended
+    and @wheels_played() == before.wheels_played() + play.wheel_count
     and @finished() == before.finished() + if play.has_ended { 1 } else { 0 }
 }

@@ -1,5 +1,5 @@
 // What a list of events means, going by the events alone, with no queue and no frames.
-import ../geometry { Point }
+import ../geometry { Distance, Point }
 import ../input { Event }
 
 pub spec type Ending = released | canceled
@@ -63,4 +63,56 @@ pub proof fn stays_put(early: [Event], late: [Event], number: Int) {
   }
 
   if late.size > 0 { stays_put(early, late[..late.size - 1], number) }
+}
+
+// Each stroke changes the button twice, by its press and by its ending.
+pub spec fn count_changes(events: [Event]) -> Int {
+  strokes = strokes_of(events)
+  2 * strokes.size - if strokes.last() is some(it) and it.ending is none { 1 } else { 0 }
+}
+
+// A wheel, and how things stood when it arrived.
+pub spec data Spin { distance: Distance, position: Point?, stroke: Stroke?, changes_before: Int }
+
+// There's a spin for each wheel, in their order.
+pub spec fn spins_of(events: [Event]) -> [Spin] {
+  claim result.size == events.count(event => event is :wheel(_))
+  claim every spin in result {
+    0 <= spin.changes_before <= count_changes(events)
+      and (spin.changes_before % 2 == 1) == (spin.stroke is some(it) and it.ending is none)
+  }
+
+  event = events.last() else return []
+  earlier = events[..events.size - 1]
+  :wheel(distance) = event else return spins_of(earlier)
+  spin = Spin {
+    distance,
+    position: position_of(earlier),
+    stroke: strokes_of(earlier).last(),
+    changes_before: count_changes(earlier),
+  }
+
+  spins_of(earlier) + [spin]
+}
+
+// How many wheels have arrived ahead of the change with this number, which may be still to come.
+pub spec fn spins_ahead_of(events: [Event], change: Int) -> Int {
+  claim 0 <= result <= spins_of(events).size
+  claim every index, spin in spins_of(events) {
+    (index < result) == (spin.changes_before <= change)
+  }
+
+  if events.size == 0 or count_changes(events) <= change { return spins_of(events).size }
+  spins_ahead_of(events[..events.size - 1], change)
+}
+
+// Later events never put a wheel ahead of a change that has arrived, or take one away.
+pub proof fn spins_stay_put(early: [Event], late: [Event], change: Int) {
+  claim count_changes(early + late) >= count_changes(early)
+  claim spins_ahead_of(early + late, change) >= spins_ahead_of(early, change)
+  claim if count_changes(early) > change {
+    spins_ahead_of(early + late, change) == spins_ahead_of(early, change)
+  }
+
+  if late.size > 0 { spins_stay_put(early, late[..late.size - 1], change) }
 }
