@@ -2,7 +2,7 @@
 
 import ./geometry { Distance, Point }
 import ./proofs/strokes {
-  Spin, Stroke, count_changes, position_of, spins_ahead_of, spins_of, strokes_of,
+  Spin, Stroke, count_changes, position_of, spins_ahead_of, spins_of, spins_stay_put, strokes_of,
 }
 
 // `leave` says that the pointer has left the window, which doesn't end a hold. `cancel` ends one
@@ -154,6 +154,23 @@ spec fn Queue.has_the_wheels(self) -> Bool {
 }
 
 pub spec fn Queue.wheels_taken(self) -> Int { spins_of(@received).size - @wheels.size }
+
+// Whatever arrives later, the wheels that are left come after the last change that was taken.
+pub proof fn wheels_keep_their_turn(queue: Queue, late: [Event]) {
+  claim if queue.is_valid() {
+    spins_ahead_of(queue.received + late, queue.taken() - 1)
+      <= queue.wheels_taken()
+      <= spins_ahead_of(queue.received + late, queue.taken())
+  }
+
+  if not queue.is_valid() { return }
+  spins = spins_of(queue.received)
+  taken = queue.wheels_taken()
+  prove taken == 0 or spins[taken - 1].changes_before <= queue.taken()
+  prove taken == spins.size or spins[taken].changes_before >= queue.taken()
+  spins_stay_put(queue.received, late, queue.taken() - 1)
+  spins_stay_put(queue.received, late, queue.taken())
+}
 
 spec fn Queue.has_taken_like(self, other: Queue) -> Bool {
   @taken() == other.taken() and @wheels_taken() == other.wheels_taken()

@@ -2,6 +2,7 @@
 
 import ./geometry { Point, Rect }
 import ./id { Id }
+import ./proofs/overlaps { corner_of, is_reached, is_top }
 
 // A duplicate's area has no owner. It covers what's beneath it, but nobody responds for it.
 pub data Area {
@@ -30,9 +31,9 @@ pub type Layout {
   // The region whose contents are being declared.
   internal readonly open_region: Size? = none,
 }
-  claim if @open_region is some(index) { index < @areas.size }
+  claim if @open_region is some(index) { index < @areas.size and @areas[index].offset is not none }
   claim every index, area in @areas {
-    if area.parent is some(parent) { parent < index }
+    if area.parent is some(parent) { parent < index and @areas[parent].offset is not none }
   }
 
 pub fn Layout.new() -> Layout { Layout {} }
@@ -48,6 +49,7 @@ pub fn Layout.add(edit self, take id: Id, rect: Rect, layer: Int, offset: Point?
   claim result == not (old self).has(old id)
   claim every other: Id { @has(other) == (other == old id or (old self).has(other)) }
   claim @areas == old @areas + [Area { owner, rect, parent: old @open_region, layer, offset }]
+  claim @open_region == if offset is none { old @open_region } else { some(old @areas.size) }
 
   is_first = @declared.add(id)
   parent = @open_region
@@ -67,8 +69,16 @@ pub fn Layout.control_at(self, point: Point) -> Id? { @areas[try @area_at(point)
 // This only looks inside a region that's on top at the point. That's what clips its contents, and
 // ranks them all as one control.
 pub fn Layout.area_at(self, point: Point) -> Size? {
+  claim terminates
+  claim is_top(@areas, result else -1, point)
+
   var found: Size? = none, inner = point
   while find_top(@areas, found, inner) is some(index) {
+    decreases @areas.size - (found else -1)
+    invariant is_reached(@areas, found else -1, point)
+    invariant inner.x == point.x - corner_of(@areas, found else -1).x
+    invariant inner.y == point.y - corner_of(@areas, found else -1).y
+
     found = index
     area = @areas[index]
     offset = area.offset else break

@@ -2,7 +2,7 @@
 
 import ./geometry { Offset, Point }
 import ./id { Id }
-import ./input { Cursor, Event, Queue, Wheel, are_wheels }
+import ./input { Cursor, Event, Queue, Wheel, are_wheels, wheels_keep_their_turn }
 import ./layout { Layout }
 import ./proofs/strokes { Spin, Stroke, position_of, spins_ahead_of, spins_of, strokes_of }
 
@@ -185,6 +185,14 @@ pub spec fn Pointer.wheels_due(self, events: [Event]) -> Int {
 
 // The last of those.
 spec fn Pointer.last_due(self, events: [Event]) -> Spin? {
+  claim if @is_valid() {
+    @wheels_due(events) >= 0
+      and (result is none) == (@wheels_due(events) == 0)
+      and if result is some(spin) { @is_down == (spin.stroke is some(it) and it.ending is none) }
+  } by {
+    wheels_keep_their_turn(@queue, events)
+  }
+
   if @wheels_due(events) <= 0 { return none }
   spins_of(@received() + events).get(@wheels_played() + @wheels_due(events) - 1)
 }

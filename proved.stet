@@ -5,8 +5,10 @@ import ./proofs/frames {
   Call, Control, Outcome, Scope, Turn, acts_of, controls_of, count_controls, count_scopes, declares,
   has_request, run, stored,
 }
-import ./proofs/overlaps { find_alike, finds_the_top, is_on_top, shows }
-import ./proofs/strokes { Stroke, position_of, stays_put, strokes_of }
+import ./proofs/overlaps { Placed, find_alike, finds_the_top, is_on_top, shows, shows_offsets }
+import ./proofs/strokes {
+  Stroke, Ending, position_of, spins_ahead_of, spins_of, spins_stay_put, stays_put, strokes_of,
+}
 import ./widgets { Drag, Duplicate, Event, Frame, Id, Offset, Point, Rect, Report, Ui }
 
 // Whatever a frame declares, at most one control has the pointer, and at most one is hovered.
@@ -22,7 +24,8 @@ pub fn one_at_a_time(edit ui: Ui<Int>, turn: Turn) -> Outcome {
 pub fn life_of_a_hold(edit ui: Ui<Int>, turn: Turn, id: Id) -> Outcome {
   spec was_holder = (old ui).holder() == id
   spec is_pressed = is_pressed_next(old ui, id, turn.events)
-  spec ending = (old ui).pointer.next_stroke(turn.events)?.ending
+  spec has_wheels = (old ui).pointer.wheels_due(turn.events) > 0
+  spec ending = if has_wheels { none } else { (old ui).pointer.next_stroke(turn.events)?.ending }
   spec is_told = (is_pressed or was_holder) and declares(turn.calls, id)
   claim (result.report.holder == id) == (is_told and (is_pressed or ending is none))
   claim result.answers.active.any(told => told.id == id) == is_told
@@ -41,23 +44,22 @@ pub fn life_of_a_hold(edit ui: Ui<Int>, turn: Turn, id: Id) -> Outcome {
 
 // After a frame, the pointer finds a control just where that frame's declarations put it on top.
 pub fn control_after(edit ui: Ui<Int>, turn: Turn, point: Point) -> Id? {
-  spec controls = controls_of(acts_of([], turn.calls))
-  claim every id: Id { (result == id) == is_on_top(controls, id, point) }
+  claim shows(ui.shown, controls_of(turn.calls))
+  claim every id: Id { (result == id) == is_on_top(ui.shown, id, point) }
 
   _ = run(edit ui, turn.events, turn.calls)
   prove every id: Id {
-    (ui.shown.control_at(point) == id) == is_on_top(controls, id, point)
+    (ui.shown.control_at(point) == id) == is_on_top(ui.shown, id, point)
   } by {
-    finds_the_top(ui.shown, controls, id, point)
+    finds_the_top(ui.shown, id, point)
   }
 
   ui.shown.control_at(point)
 }
 
 // Only the control that the previous frame put on top is hovered or pressed.
-pub fn only_the_top(edit ui: Ui<Int>, previous: Turn, turn: Turn, id: Id) -> Outcome {
-  spec controls = controls_of(acts_of([], previous.calls))
-  spec is_under_pointer = result.pointer is some(point) and is_on_top(controls, id, point)
+pub fn only_the_top(edit ui: Ui<Int>, turn: Turn, id: Id) -> Outcome {
+  spec is_under_pointer = result.pointer is some(point) and is_on_top(old ui.shown, id, point)
   claim if result.report.hovered == id { is_under_pointer }
   claim if is_under_pointer and (not ui.pointer.is_down or result.report.holder == id) {
     result.report.hovered == id
@@ -68,11 +70,10 @@ pub fn only_the_top(edit ui: Ui<Int>, previous: Turn, turn: Turn, id: Id) -> Out
     if told.id == id and told.interaction.was_pressed { is_under_pointer }
   }
 
-  _ = run(edit ui, previous.events, previous.calls)
   prove every point: Point {
-    (ui.shown.control_at(point) == id) == is_on_top(controls, id, point)
+    (ui.shown.control_at(point) == id) == is_on_top(ui.shown, id, point)
   } by {
-    finds_the_top(ui.shown, controls, id, point)
+    finds_the_top(ui.shown, id, point)
   }
 
   run(edit ui, turn.events, turn.calls)
@@ -141,8 +142,9 @@ pub fn first_click() -> List<Id> {
 
 // After a click, nothing is clicked until there's another press.
 pub fn no_press(edit ui: Ui<Int>, event: Event?, calls: [Call]) -> List<Id> {
-  proved require ui.is_at_rest() and event is not some(:press(_))
-  claim result == [] and ui.is_at_rest()
+  proved require ui.pointer.is_button_at_rest() and event is not some(:press(_))
+  claim result == [] and ui.pointer.is_button_at_rest()
+  claim if (old ui).is_at_rest() and event is not some(:wheel(_)) { ui.is_at_rest() }
 
   run(edit ui, if event is some(it) { [it] } else { [] }, calls).clicked()
 }
@@ -151,6 +153,7 @@ pub fn no_press(edit ui: Ui<Int>, event: Event?, calls: [Call]) -> List<Id> {
 // before, behind any other input.
 spec fn is_pressed_next(ui: Ui<Int>, id: Id, events: [Event]) -> Bool {
   not ui.pointer.is_down
+    and ui.pointer.wheels_due(events) <= 0
     and ui.pointer.next_stroke(events) is some(it)
     and ui.is_offering(id, it.origin)
 }
@@ -160,70 +163,109 @@ pub proof fn idle_press_is_next(ui: Ui<Int>, id: Id, origin: Point, rest: [Event
   require ui.is_at_rest() and ui.is_offering(id, origin)
 
   claim is_pressed_next(ui, id, [Event.press(origin)] + rest)
+
+  spins_stay_put(ui.pointer.received() + [Event.press(origin)], rest, 2 * ui.pointer.finished())
+  stays_put(ui.pointer.received() + [Event.press(origin)], rest, ui.pointer.finished())
+  prove ui.pointer.received() + ([Event.press(origin)] + rest)
+    == ui.pointer.received() + [Event.press(origin)] + rest
 }
 
 spec fn events_of(turns: [Turn]) -> [Event] { turns.flat_map(turn => turn.events) }
 
+// How many wheels are ahead of the next stroke's ending, once these turns have brought their
+// events.
+spec fn wheels_in_hold(ui: Ui<Int>, first: Turn, later: [Turn]) -> Int {
+  spins_ahead_of(
+    ui.pointer.received() + first.events + events_of(later),
+    2 * ui.pointer.finished() + 1,
+  )
+}
+
+// How many wheels have been played after the frame of that stroke's press, and these later ones.
+spec fn wheels_played(ui: Ui<Int>, first: Turn, later: [Turn]) -> Int {
+  if later.size == 0 { ui.pointer.wheels_played() } else { wheels_in_hold(ui, first, later) }
+}
+
+// The last of these frames goes to wheels, since some ahead of the ending haven't been played.
+spec fn plays_wheels(ui: Ui<Int>, first: Turn, later: [Turn]) -> Bool {
+  later.size > 0
+    and wheels_in_hold(ui, first, later) > wheels_played(ui, first, later[..later.size - 1])
+}
+
+// Otherwise it plays the ending, if that has arrived.
+spec fn ending_played(ui: Ui<Int>, first: Turn, later: [Turn]) -> Ending? {
+  if plays_wheels(ui, first, later) { return none }
+  ui.pointer.next_stroke(first.events + events_of(later))?.ending
+}
+
 // A press on a control that stays declared makes one click if it's released over that control, and
-// otherwise none, however many frames the hold lasts. `last` is any frame up to that of its ending.
-pub fn any_click(edit ui: Ui<Int>, id: Id, first: Turn, middle: [Turn], last: Turn) -> List<Id> {
-  spec so_far = first.events + events_of(middle)
-  proved require is_pressed_next(ui, id, first.events)
-  proved require middle.size == 0 or ui.pointer.next_stroke(so_far)?.ending is none
-  proved require declares(first.calls, id)
-    and declares(last.calls, id)
-    and every turn in middle { declares(turn.calls, id) }
+// otherwise none, however many frames the hold lasts. The last is any frame up to that of its
+// ending, and this also returns the layout from before that one.
+pub fn any_click(edit ui: Ui<Int>, id: Id, first: Turn, later: [Turn]) -> (List<Id>, Layout) {
+  proved require is_pressed_next(ui, id, first.events) and later.size > 0
+  proved require every count in 1..later.size { ending_played(ui, first, later[..count]) is none }
+  proved require declares(first.calls, id) and every turn in later { declares(turn.calls, id) }
 
   // A release that came in time for the frame of its press is judged by the same layout, and any
   // other by the previous frame's.
-  claim (old ui).pointer.next_stroke(so_far + last.events) is some(stroke) and {
+  claim shows(result.1, controls_of((later.get(later.size - 2) else first).calls))
+  claim (old ui).pointer.next_stroke(first.events + events_of(later)) is some(stroke) and {
+    ending = ending_played(old ui, first, later)
     is_over_control = if (old ui).pointer.next_stroke(first.events)?.ending is not none {
       (old ui).is_offering(id, stroke.point)
     } else {
-      is_on_top(controls_of(acts_of([], (middle.last() else first).calls)), id, stroke.point)
+      is_on_top(result.1, id, stroke.point)
     }
 
-    result == (if stroke.ending == :released and is_over_control { [id] } else { [] })
-      and ui.holder() == if stroke.ending is none { some(id) } else { none }
+    result.0 == (if ending == :released and is_over_control { [id] } else { [] })
+      and ui.holder() == if ending is none { some(id) } else { none }
   }
 
   spec number = ui.pointer.finished()
-  proof stays_put(ui.pointer.received() + first.events, events_of(middle), number)
+  proof stays_put(ui.pointer.received() + first.events, events_of(later), number)
   var clicked = run(edit ui, first.events, first.calls).clicked()
   spec verdict = ui.pointer.hold?.quick_verdict
-  for at, turn in middle {
+  for at, turn in later[..later.size - 1] {
     invariant ui.pointer.received()
-      == (old ui).pointer.received() + first.events + events_of(middle[..at])
+      == (old ui).pointer.received() + first.events + events_of(later[..at])
     invariant ui.pointer.finished() == number and clicked == []
+    invariant ui.pointer.wheels_played() == wheels_played(old ui, first, later[..at])
     invariant ui.pointer.hold is some(hold) and hold.id == id and hold.quick_verdict == verdict
-    invariant shows(ui.shown, controls_of(acts_of([], (middle[..at].last() else first).calls)))
+    invariant shows(ui.shown, controls_of((later.get(at - 1) else first).calls))
 
-    proof stays_put(ui.pointer.received() + turn.events, events_of(middle[at + 1..]), number)
+    prove ui.pointer.received() + turn.events
+      == (old ui).pointer.received() + first.events + events_of(later[..at + 1])
+    prove ending_played(old ui, first, later[..at + 1]) is none
     clicked.append(run(edit ui, turn.events, turn.calls).clicked())
   }
 
+  last = later[later.size - 1]
+  previous = ui.shown
+  prove ui.pointer.received() + last.events
+    == (old ui).pointer.received() + first.events + events_of(later)
   proof stays_put(ui.pointer.received(), last.events, number)
   proof if ui.pointer.next_stroke(last.events) is some(stroke) {
-    finds_the_top(
-      ui.shown,
-      controls_of(acts_of([], (middle.last() else first).calls)),
-      id,
-      stroke.point,
-    )
+    finds_the_top(previous, id, stroke.point)
   }
 
-  clicked + run(edit ui, last.events, last.calls).clicked()
+  (clicked + run(edit ui, last.events, last.calls).clicked(), previous)
 }
 
 // While the controls stay where they are, each press and release on one is a click on it, once and
 // in order, and nothing else is. The events may arrive in any batches, and after those this only
 // runs the frames that it's asked for.
 pub fn every_click(edit ui: Ui<Int>, calls: [Call], batches: [List<Event>]) -> List<Id> {
-  spec controls = controls_of(acts_of([], calls))
+  spec controls = controls_of(calls)
   spec strokes = strokes_of((old ui).pointer.received() + batches.flat_map(it => it))
   spec start = (old ui).pointer.finished()
   spec layout = old ui.shown
   proved require not ui.pointer.is_down and shows(ui.shown, controls)
+  proved require shows_offsets(ui.shown, controls, ui.scrolls)
+  proved require stays_still(
+    controls,
+    ui.pointer.wheels_played(),
+    ui.pointer.received() + batches.flat_map(it => it),
+  )
   claim result == clicks_of(strokes[start..], layout)
 
   var clicked = List<Id>(), sent = 0
@@ -232,6 +274,8 @@ pub fn every_click(edit ui: Ui<Int>, calls: [Call], batches: [List<Event>]) -> L
     invariant ui.pointer.received()
       == (old ui).pointer.received() + batches[..sent].flat_map(it => it)
     invariant shows(ui.shown, controls) and start <= ui.pointer.finished() <= strokes.size
+    invariant shows_offsets(ui.shown, controls, ui.scrolls) and ui.shown.areas == layout.areas
+    invariant ui.pointer.wheels_played() >= (old ui).pointer.wheels_played()
     invariant is_following(ui, strokes, layout)
     invariant clicked == clicks_of(strokes[start..ui.pointer.finished()], layout)
 
@@ -239,13 +283,21 @@ pub fn every_click(edit ui: Ui<Int>, calls: [Call], batches: [List<Event>]) -> L
     sent = min(sent + 1, batches.size)
     spec number = ui.pointer.finished()
     proof stays_put(ui.pointer.received() + events, batches[sent..].flat_map(it => it), number)
-    proof find_alike(ui.shown, layout, controls)
+    prove every point: Point { ui.shown.control_at(point) == layout.control_at(point) }
     proof if strokes.get(number) is some(it) and layout.control_at(it.origin) is some(id) {
-      finds_the_top(layout, controls, id, it.origin)
-      prove declares(calls, id)
+      finds_the_top(layout, id, it.origin)
+      prove layout.has(id)
     }
 
+    spec previous = ui.shown
+    spec played = ui.pointer.wheels_played()
+    prove ui.pointer.received() + events + batches[sent..].flat_map(it => it)
+      == (old ui).pointer.received() + batches.flat_map(it => it)
     outcome = run(edit ui, events, calls)
+    prove (every it in controls { it.inside is none }) or ui.pointer.wheels_played() == played
+    prove shows_offsets(previous, controls, outcome.turned)
+    proof find_alike(ui.shown, previous, controls, outcome.turned)
+    prove every id: Id { layout.has(id) == declares(calls, id) }
     prove outcome.clicked() == clicks_of(strokes[number..ui.pointer.finished()], layout)
     clicked.append(outcome.clicked())
     if sent == batches.size and not outcome.report.needs_frame { return clicked }
@@ -258,13 +310,20 @@ pub fn every_click_from_new(
   first: [Event],
   later: [List<Event>],
 ) -> (List<Id>, Layout) {
-  claim shows(result.1, controls_of(acts_of([], calls)))
+  proved require stays_still(controls_of(calls), 0, first + later.flat_map(it => it))
+  claim shows(result.1, controls_of(calls))
   claim result.0 == clicks_of(strokes_of(first + later.flat_map(it => it)), result.1)
 
   var ui = Ui<Int>.new()
   early = run(edit ui, first, calls).clicked()
   layout = ui.shown
   (early + every_click(edit ui, calls, later), layout)
+}
+
+// Either there are no regions, or none of these events is a wheel that's still to be played.
+spec fn stays_still(controls: [Placed], played: Int, events: [Event]) -> Bool {
+  (every it in controls { it.inside is none })
+    or events.count(event => event is :wheel(_)) <= played
 }
 
 spec fn clicks_of(strokes: [Stroke], layout: Layout) -> [Id] {
@@ -286,6 +345,7 @@ spec fn is_following(ui: Ui<Int>, strokes: [Stroke], layout: Layout) -> Bool {
 
 // However a drag's events are split among frames, it gets to the last point that they report up to
 // its ending, and its steps add up to the way there. This returns it with the sum of those steps.
+// - If the last frame goes to wheels, the drag is only as far as those, until the next.
 pub fn whole_drag(edit ui: Ui<Int>, id: Id, first: Turn, later: [Turn]) -> Drag? {
   proved require is_pressed_next(ui, id, first.events) and later.size > 0
   proved require declares(first.calls, id) and every turn in later { declares(turn.calls, id) }
@@ -293,8 +353,8 @@ pub fn whole_drag(edit ui: Ui<Int>, id: Id, first: Turn, later: [Turn]) -> Drag?
   claim (old ui).pointer.next_stroke(first.events + events_of(later)) is some(stroke)
     and result is some(it)
     and it.origin == stroke.origin
-    and it.position == stroke.point
-    and leads(it.step, stroke.origin, stroke.point)
+    and (it.position == stroke.point or plays_wheels(old ui, first, later))
+    and leads(it.step, stroke.origin, it.position)
 
   spec number = ui.pointer.finished()
   var whole = try run(edit ui, first.events, first.calls).drag_of(id)
@@ -308,10 +368,13 @@ pub fn whole_drag(edit ui: Ui<Int>, id: Id, first: Turn, later: [Turn]) -> Drag?
       and hold.position == whole.position
     invariant ui.pointer.next_stroke([]) is some(stroke)
       and stroke.origin == whole.origin
-      and (at == 0 or stroke.point == whole.position)
+      and (at == 0 or stroke.point == whole.position or plays_wheels(old ui, first, later[..at]))
+    invariant ui.pointer.wheels_played() == wheels_played(old ui, first, later[..at])
     invariant leads(whole.step, whole.origin, whole.position)
 
     proof stays_put(ui.pointer.received(), turn.events, number)
+    prove ui.pointer.received() + turn.events
+      == (old ui).pointer.received() + first.events + events_of(later[..at + 1])
     outcome = run(edit ui, turn.events, turn.calls)
     proof stays_put(ui.pointer.received(), events_of(later[at + 1..]), number)
 
@@ -331,33 +394,32 @@ spec fn leads(step: Offset, from: Point, to: Point) -> Bool {
 // A frame that needs no other has shown all the input so far, and the hover that its own controls
 // call for.
 pub fn safe_to_sleep(edit ui: Ui<Int>, turn: Turn, id: Id) -> Report {
-  spec controls = controls_of(acts_of([], turn.calls))
   spec events = (old ui).pointer.received() + turn.events
   spec strokes = strokes_of(events)
   spec is_down = strokes.last() is some(it) and it.ending is none
   claim if not result.needs_frame {
     not has_request(turn.calls)
       and ui.pointer.is_down == is_down
+      and ui.pointer.wheels_played() == events.count(event => event is :wheel(_))
       and ui.pointer.finished() == strokes.size - (if is_down { 1 } else { 0 })
       and (ui.pointer.hold is none or ui.pointer.hold?.position == strokes.last()?.point)
       and (result.hovered == id)
         == (position_of(events) is some(point)
-          and is_on_top(controls, id, point)
+          and is_on_top(ui.shown, id, point)
           and (not is_down or result.holder == id))
   }
 
   report = run(edit ui, turn.events, turn.calls).report
-  proof if position_of(ui.pointer.received()) is some(point) {
-    finds_the_top(ui.shown, controls, id, point)
-  }
+  proof if position_of(ui.pointer.received()) is some(point) { finds_the_top(ui.shown, id, point) }
 
   report
 }
 
 // Once the input stops and the calls stay the same, three frames for each press that's still to be
-// played, and three more, are enough. The last of them needs no other.
+// played, two for each wheel and three more are enough. The last of them needs no other.
 pub fn gets_to_sleep(edit ui: Ui<Int>, calls: [Call], frame_count: Size) -> Report {
-  proved require not has_request(calls) and frame_count >= 3 * strokes_left(ui)
+  proved require not has_request(calls)
+    and frame_count >= 3 * strokes_left(ui) + 2 * wheels_left(ui)
   claim not result.needs_frame
 
   for done in 0..frame_count {
@@ -368,20 +430,28 @@ pub fn gets_to_sleep(edit ui: Ui<Int>, calls: [Call], frame_count: Size) -> Repo
 
   _ = run(edit ui, [], calls)
   spec settled = ui.shown
-  _ = run(edit ui, [], calls)
-  proof find_alike(settled, ui.shown, controls_of(acts_of([], calls)))
-  report = run(edit ui, [], calls).report
-  proof find_alike(settled, ui.shown, controls_of(acts_of([], calls)))
-  report
+  second = run(edit ui, [], calls)
+  proof find_alike(settled, ui.shown, controls_of(calls), second.turned)
+  spec again = ui.shown
+  third = run(edit ui, [], calls)
+  proof find_alike(again, ui.shown, controls_of(calls), third.turned)
+  third.report
 }
 
 spec fn strokes_left(ui: Ui<Int>) -> Int {
   strokes_of(ui.pointer.received()).size - ui.pointer.finished()
 }
 
-// Each stroke takes a frame to wait for the layout, one for its press and one for its ending.
+spec fn wheels_left(ui: Ui<Int>) -> Int {
+  spins_of(ui.pointer.received()).size - ui.pointer.wheels_played()
+}
+
+// Each stroke takes a frame to wait for the layout, one for its press and one for its ending. A
+// wheel may take one to wait, and one of its own.
 spec fn frames_left(ui: Ui<Int>) -> Int {
-  3 * strokes_left(ui) - if ui.pointer.is_down { 2 } else if ui.pointer.may_press() { 1 } else { 0 }
+  3 * strokes_left(ui)
+    + 2 * wheels_left(ui)
+    - if ui.pointer.is_down { 2 } else if ui.pointer.may_press() { 1 } else { 0 }
 }
 
 // Changing the state under one name changes no other state, so their order can't matter.

@@ -30,6 +30,8 @@ fn fit(wanted: Int, viewport: Coordinate, content: Coordinate) -> Axis {
 
 // Applies the wheels one by one, all by the same layout, and returns what no region used.
 pub fn turn_wheels(edit scrolls: Memory<Scroll>, wheels: [Wheel], shown: Layout) -> Offset {
+  claim if wheels.size == 0 { identical(scrolls, old scrolls) }
+
   var unused = Offset { x: 0, y: 0 }
   for wheel in wheels {
     rest = turn_wheel(edit scrolls, wheel, shown)

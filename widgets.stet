@@ -10,7 +10,7 @@ import ./clip { Clip }
 import ./geometry
 import ./id as ids
 import ./input
-import ./layout { Layout }
+import ./layout { Layout, stays_in_range }
 import ./memory { Memory }
 import ./pointer { Pointer, Signals }
 import ./scroll { Scroll, turn_wheels }
@@ -173,7 +173,7 @@ pub fn Frame.request_frame(edit self) { @wants_another = true }
 pub fn Frame.id(self, name: Str) -> Id { @current_scope.child(name) }
 
 // Runs `declare` in a nested scope, whose names are distinct from those of every other scope.
-pub fn Frame.scope<State: Owned, R: Owned, E>(
+pub inline fn Frame.scope<State: Owned, R: Owned, E>(
   edit self,
   name: Str,
   declare: fn(edit Frame<State>) -> R fails E,
@@ -218,7 +218,7 @@ pub fn Frame.control(edit self, name: Str, rect: Rect, layer: Int = 0) -> ignora
 //
 // Its offset is kept from frame to frame, as state is, unless `jump_to` replaces it. If this frame
 // already has a control with the same identity, this one is reported and stays at (0, 0).
-pub fn Frame.region<State: Owned, R: Owned, E>(
+pub inline fn Frame.region<State: Owned, R: Owned, E>(
   edit self,
   name: Str,
   viewport: Viewport,
@@ -272,6 +272,8 @@ fn Frame.close_region(edit self, outer: Clip) {
 }
 
 fn Frame.add_control(edit self, id: Id, rect: Rect, layer: Int, offset: Point?) -> Interaction {
+  require stays_in_range(rect, offset)
+
   if not @layout.add(id, rect, layer, offset) {
     @duplicates.push(:control(id))
     return Interaction {}

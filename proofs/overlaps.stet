@@ -1,23 +1,110 @@
-// Which control is on top, going by a frame's declarations alone, and that a Layout agrees.
-import ../geometry { Point, Rect }
+// Which control is on top, in window coordinates, and that a Layout has just a frame's
+// declarations.
+import ../geometry { Extent, Offset, Point, Rect }
 import ../id { Id }
-import ../layout { Layout }
+import ../layout { Area, Layout }
+import ../memory { Memory }
+import ../scroll { Scroll }
 
-// A declaration, with the whole path of its name.
-pub spec data Placed { names: List<Text>, rect: Rect, layer: Int }
+// Where the content of this region has its corner, or the window for none.
+pub spec data Corner { x: Int, y: Int }
 
-// This control's first declaration contains the point, and any other that does is beneath it.
-pub spec fn is_on_top(controls: [Placed], id: Id, point: Point) -> Bool {
-  any top in 0..controls.size {
-    is_first(controls, top, id)
-      and controls[top].rect.contains(point)
-      and every index, other in controls {
-        if other.rect.contains(point) {
-          other.layer < controls[top].layer or (other.layer == controls[top].layer and index <= top)
-        }
-      }
+pub spec fn corner_of(areas: [Area], region: Int) -> Corner {
+  decreases max(region + 1, 0)
+
+  if not 0 <= region < areas.size { return Corner { x: 0, y: 0 } }
+  area = areas[region]
+  outer = corner_of(areas, parent_of(areas, region))
+  Corner {
+    x: outer.x + area.rect.x - (area.offset?.x else 0),
+    y: outer.y + area.rect.y - (area.offset?.y else 0),
   }
 }
+
+// The innermost region around an area, where -1 stands for the window.
+pub spec fn parent_of(areas: [Area], index: Int) -> Int {
+  if 0 <= index < areas.size and areas[index].parent is some(it) and it < index { it } else { -1 }
+}
+
+// The area's rectangle has this point of the window, whether or not it's hidden there.
+pub spec fn covers(areas: [Area], index: Int, point: Point) -> Bool {
+  corner = corner_of(areas, parent_of(areas, index))
+  0 <= index < areas.size
+    and 0 <= point.x - corner.x - areas[index].rect.x < areas[index].rect.width
+    and 0 <= point.y - corner.y - areas[index].rect.y < areas[index].rect.height
+}
+
+// It covers the point, and any neighbor that does is beneath it.
+pub spec fn leads(areas: [Area], top: Int, point: Point) -> Bool {
+  covers(areas, top, point) and every index, other in areas {
+    if parent_of(areas, index) == parent_of(areas, top) and covers(areas, index, point) {
+      other.layer < areas[top].layer or (other.layer == areas[top].layer and index <= top)
+    }
+  }
+}
+
+// It leads its neighbors, and so does each region around it.
+pub spec fn is_reached(areas: [Area], index: Int, point: Point) -> Bool {
+  decreases max(index + 1, 0)
+
+  if index < 0 { return index == -1 }
+  leads(areas, index, point) and is_reached(areas, parent_of(areas, index), point)
+}
+
+// It's reached, and none of its own contents lie above it there.
+pub spec fn is_top(areas: [Area], top: Int, point: Point) -> Bool {
+  is_reached(areas, top, point) and every index in 0..areas.size {
+    not (parent_of(areas, index) == top and covers(areas, index, point))
+  }
+}
+
+pub spec fn is_on_top(layout: Layout, id: Id, point: Point) -> Bool {
+  any top, area in layout.areas { area.owner == id and is_top(layout.areas, top, point) }
+}
+
+// The areas that are reached make one chain, each directly inside the one before.
+proof fn no_branches(areas: [Area], first: Int, second: Int, point: Point) {
+  require is_reached(areas, first, point) and is_reached(areas, second, point) and first < second
+  decreases first + second + 2
+
+  claim parent_of(areas, second) >= first
+
+  (around_first, around_second) = (parent_of(areas, first), parent_of(areas, second))
+  if around_second < first {
+    if around_first < around_second { no_branches(areas, around_second, first, point) }
+    if around_second < around_first { no_branches(areas, around_first, second, point) }
+  }
+}
+
+proof fn top_is_last(areas: [Area], top: Int, other: Int, point: Point) {
+  require is_top(areas, top, point) and is_reached(areas, other, point)
+  decreases other + 1
+
+  claim other <= top
+
+  if other > top {
+    no_branches(areas, top, other, point)
+    top_is_last(areas, top, parent_of(areas, other), point)
+  }
+}
+
+pub proof fn finds_the_top(layout: Layout, id: Id, point: Point) {
+  claim (layout.control_at(point) == id) == is_on_top(layout, id, point)
+
+  found = layout.area_at(point) else -1
+  prove every top in 0..layout.areas.size {
+    if is_top(layout.areas, top, point) { top == found }
+  } by {
+    top_is_last(layout.areas, top, found, point)
+    top_is_last(layout.areas, found, top, point)
+  }
+}
+
+// A declaration, with the whole path of its name, and the position of the region around it.
+pub spec data Placed { names: List<Text>, rect: Rect, layer: Int, parent: Int?, inside: Inside? }
+
+// What a region declares besides its control.
+pub data Inside { content: Extent, jump_to: Offset? }
 
 spec fn is_first(controls: [Placed], index: Int, id: Id) -> Bool {
   0 <= index < controls.size
@@ -25,13 +112,17 @@ spec fn is_first(controls: [Placed], index: Int, id: Id) -> Bool {
     and every earlier in 0..index { controls[earlier].names != id.names }
 }
 
-// The layout has these declarations, and no others.
+// The layout has these declarations, and no others. Only the first with an identity owns its area.
 pub spec fn shows(layout: Layout, controls: [Placed]) -> Bool {
   opaque
 
   layout.areas.size == controls.size
     and (every index, it in controls {
-      layout.areas[index].rect == it.rect and layout.areas[index].layer == it.layer
+      area = layout.areas[index]
+      area.rect == it.rect
+        and area.layer == it.layer
+        and area.parent == it.parent
+        and (area.offset is none) == (it.inside is none)
     })
     and (every index in 0..controls.size {
       every id: Id {
@@ -43,16 +134,35 @@ pub spec fn shows(layout: Layout, controls: [Placed]) -> Bool {
     }
 }
 
-pub proof fn finds_the_top(layout: Layout, controls: [Placed], id: Id, point: Point) {
-  require shows(layout, controls)
+// Each region is at the offset that it jumped to, or else the stored one, brought within its
+// limits. A duplicate is at (0, 0).
+pub spec fn shows_offsets(layout: Layout, controls: [Placed], stored: Memory<Scroll>) -> Bool {
+  opaque
 
-  claim (layout.control_at(point) == id) == is_on_top(controls, id, point)
+  layout.areas.size == controls.size
+    and every index, it in controls { has_offset(layout.areas[index], it.inside, stored) }
 }
 
-// Frames that declare the same controls have the same one on top, since each agrees with
-// `is_on_top`.
-pub proof fn find_alike(one: Layout, other: Layout, controls: [Placed]) {
+pub spec fn has_offset(area: Area, declared: Inside?, stored: Memory<Scroll>) -> Bool {
+  inside = declared else return area.offset is none
+  offset = area.offset else return false
+  id = area.owner else return offset.x == 0 and offset.y == 0
+  wanted_x = inside.jump_to?.x else stored.get(id)?.x.offset else 0
+  wanted_y = inside.jump_to?.y else stored.get(id)?.y.offset else 0
+  offset.x == min(max(wanted_x, 0), limit_of(area.rect.width, inside.content.width))
+    and offset.y == min(max(wanted_y, 0), limit_of(area.rect.height, inside.content.height))
+}
+
+pub spec fn limit_of(viewport: Int, content: Int) -> Int {
+  max(max(content, 0) - max(viewport, 0), 0)
+}
+
+// Frames that declare the same controls from the same offsets have the same one on top.
+pub proof fn find_alike(one: Layout, other: Layout, controls: [Placed], stored: Memory<Scroll>) {
   require shows(one, controls) and shows(other, controls)
 
-  claim every point: Point { one.control_at(point) == other.control_at(point) }
+  claim if shows_offsets(one, controls, stored) and shows_offsets(other, controls, stored) {
+    one.areas == other.areas
+      and every point: Point { one.control_at(point) == other.control_at(point) }
+  }
 }
