@@ -47,3 +47,7 @@ pub fn Memory.end_frame(edit self, grace_frames: Size) {
 }
 
 pub spec fn Memory.age(self, id: Id) -> Int? { @entries.get(id)?.age }
+
+pub spec fn Memory.sum<State: Owned + Copy>(self, amount: fn(State) -> Int) -> Int {
+  @entries.values().sum(entry => amount(entry.value))
+}

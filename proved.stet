@@ -5,10 +5,13 @@ import ./proofs/frames {
   Call, Control, Outcome, Scope, Turn, acts_of, controls_of, count_controls, count_scopes, declares,
   has_request, run, stored,
 }
-import ./proofs/overlaps { Placed, find_alike, finds_the_top, is_on_top, shows, shows_offsets }
+import ./proofs/overlaps {
+  Placed, find_alike, finds_the_top, is_on_top, limit_of, shows, shows_offsets,
+}
 import ./proofs/strokes {
   Stroke, Ending, position_of, spins_ahead_of, spins_of, spins_stay_put, stays_put, strokes_of,
 }
+import ./scroll { total_x, total_y }
 import ./widgets { Drag, Duplicate, Event, Frame, Id, Offset, Point, Rect, Report, Ui }
 
 // Whatever a frame declares, at most one control has the pointer, and at most one is hovered.
@@ -389,6 +392,75 @@ pub fn whole_drag(edit ui: Ui<Int>, id: Id, first: Turn, later: [Turn]) -> Drag?
 
 spec fn leads(step: Offset, from: Point, to: Point) -> Bool {
   from.x + step.x == to.x and from.y + step.y == to.y
+}
+
+// A frame plays all the wheels up to the next press or ending, unless they have to wait for a
+// layout. What those move regions by, plus what's reported unused, is the distance that they
+// brought.
+pub fn no_distance_lost(edit ui: Ui<Int>, turn: Turn) -> Outcome {
+  spec start = (old ui).pointer.wheels_played()
+  spec count = if (old ui).pointer.may_press() {
+    (old ui).pointer.wheels_due(turn.events)
+  } else {
+    0
+  }
+
+  spec spins = spins_of((old ui).pointer.received() + turn.events)[start..start + count]
+  spec unused = result.report.unused_wheel
+  claim ui.pointer.wheels_played() == start + count
+  claim total_x(result.turned) - total_x(old ui.scrolls) + unused.x
+    == spins.sum(it => it.distance.x)
+  claim total_y(result.turned) - total_y(old ui.scrolls) + unused.y
+    == spins.sum(it => it.distance.y)
+  claim if count == 0 {
+    identical(result.turned, old ui.scrolls)
+  } else {
+    result.report.needs_frame
+  }
+
+  run(edit ui, turn.events, turn.calls)
+}
+
+// A frame shows each region where its own wheels left it, or where it jumps to, and never beyond
+// its limits. The next frame's wheels go on from there.
+pub fn offsets_shown(edit ui: Ui<Int>, turn: Turn) -> Outcome {
+  spec controls = controls_of(turn.calls)
+  claim shows_offsets(ui.shown, controls, result.turned)
+  claim shows_offsets(ui.shown, controls, ui.scrolls)
+  claim every index, it in controls {
+    if it.inside is some(inside) {
+      ui.shown.areas[index].offset is some(offset)
+        and 0 <= offset.x <= limit_of(it.rect.width, inside.content.width)
+        and 0 <= offset.y <= limit_of(it.rect.height, inside.content.height)
+    }
+  }
+
+  run(edit ui, turn.events, turn.calls)
+}
+
+// When a press is acted on, earlier frames have played every wheel that arrived before it, and no
+// frame has played a later one. `early` and `late` are all the events on either side of that press.
+pub fn press_among_wheels(
+  edit ui: Ui<Int>,
+  turn: Turn,
+  early: [Event],
+  point: Point,
+  late: [Event],
+) -> Outcome {
+  proved require ui.pointer.received() + turn.events == early + [Event.press(point)] + late
+  proved require early.count(event => event is :press(_)) == ui.pointer.finished()
+  claim if ui.pointer.is_down and not old ui.pointer.is_down {
+    (old ui).pointer.wheels_played() == early.count(event => event is :wheel(_))
+      and ui.pointer.wheels_played() == (old ui).pointer.wheels_played()
+      and result.pointer == point
+  }
+
+  spec number = ui.pointer.finished()
+  prove spins_ahead_of(early, 2 * number) == spins_of(early).size
+  prove spins_ahead_of(early + [Event.press(point)], 2 * number) == spins_of(early).size
+  proof spins_stay_put(early + [Event.press(point)], late, 2 * number)
+  proof stays_put(early + [Event.press(point)], late, number)
+  run(edit ui, turn.events, turn.calls)
 }
 
 // A frame that needs no other has shown all the input so far, and the hover that its own controls

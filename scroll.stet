@@ -31,9 +31,16 @@ fn fit(wanted: Int, viewport: Coordinate, content: Coordinate) -> Axis {
 // Applies the wheels one by one, all by the same layout, and returns what no region used.
 pub fn turn_wheels(edit scrolls: Memory<Scroll>, wheels: [Wheel], shown: Layout) -> Offset {
   claim if wheels.size == 0 { identical(scrolls, old scrolls) }
+  claim total_x(scrolls) + result.x == total_x(old scrolls) + wheels.sum(it => it.distance.x)
+  claim total_y(scrolls) + result.y == total_y(old scrolls) + wheels.sum(it => it.distance.y)
 
   var unused = Offset { x: 0, y: 0 }
-  for wheel in wheels {
+  for at, wheel in wheels {
+    invariant total_x(scrolls) + unused.x
+      == total_x(old scrolls) + wheels[..at].sum(it => it.distance.x)
+    invariant total_y(scrolls) + unused.y
+      == total_y(old scrolls) + wheels[..at].sum(it => it.distance.y)
+
     rest = turn_wheel(edit scrolls, wheel, shown)
     unused = Offset { x: add(unused.x, rest.x), y: add(unused.y, rest.y) }
   }
@@ -47,9 +54,15 @@ fn add(total: Int, distance: Coordinate) -> Int {
 
 // Offers a wheel to each region around the control on top, from the inside out.
 fn turn_wheel(edit scrolls: Memory<Scroll>, wheel: Wheel, shown: Layout) -> Distance {
+  claim total_x(scrolls) + result.x == total_x(old scrolls) + wheel.distance.x
+  claim total_y(scrolls) + result.y == total_y(old scrolls) + wheel.distance.y
+
   point = wheel.cursor.position() else return wheel.distance
   var rest = wheel.distance, next = shown.area_at(point)
   while next is some(index) {
+    invariant total_x(scrolls) + rest.x == total_x(old scrolls) + wheel.distance.x
+    invariant total_y(scrolls) + rest.y == total_y(old scrolls) + wheel.distance.y
+
     area = shown.areas[index]
     next = area.parent
     if area.offset is not none and area.owner is some(id) {
@@ -63,7 +76,18 @@ fn turn_wheel(edit scrolls: Memory<Scroll>, wheel: Wheel, shown: Layout) -> Dist
 
 // Moves as far as the limits allow, and returns the rest of the distance.
 fn Axis.move_by(edit self, distance: Coordinate) -> Coordinate {
+  // It never goes too far or backward, and only passes distance on once it's at an end.
+  claim @offset - old @offset + result == distance and @limit == old @limit
+  claim result == 0
+    or (0 < result <= distance and @offset == @limit)
+    or (distance <= result < 0 and @offset == 0)
+
   wanted = @offset + distance
   @offset = wanted.clamp(0, @limit)
   wanted - @offset
 }
+
+// The sums of all the stored offsets.
+pub spec fn total_x(scrolls: Memory<Scroll>) -> Int { scrolls.sum(it => it.x.offset) }
+
+pub spec fn total_y(scrolls: Memory<Scroll>) -> Int { scrolls.sum(it => it.y.offset) }

@@ -1,9 +1,10 @@
 // Runs a frame that makes any calls, in scopes and regions of any depth, and proves what it tells
 // them. The rules in proved.stet are about frames that are run this way.
 import ./overlaps { Inside, Placed, has_offset, limit_of, shows, shows_offsets }
+import ./strokes { spins_of }
 import ../layout { Area, Layout }
 import ../memory { Memory }
-import ../scroll { Scroll }
+import ../scroll { Scroll, total_x, total_y }
 import ../widgets { Drag, Event, Frame, Id, Interaction, Offset, Point, Rect, Report, Ui, Viewport }
 
 pub data Control { name: Text, rect: Rect, layer: Int }
@@ -126,6 +127,13 @@ pub fn run(edit ui: Ui<Int>, events: [Event], calls: [Call]) -> Outcome {
   claim shows_offsets(ui.shown, controls_of(calls), result.turned)
   claim shows_offsets(ui.shown, controls_of(calls), ui.scrolls)
   claim if play.wheel_count == 0 { identical(result.turned, old ui.scrolls) }
+
+  spec played = (old ui).pointer.wheels_played()
+  spec spins = spins_of((old ui).pointer.received() + events)[played..played + play.wheel_count]
+  claim total_x(result.turned) + result.report.unused_wheel.x
+    == total_x(old ui.scrolls) + spins.sum(it => it.distance.x)
+  claim total_y(result.turned) + result.report.unused_wheel.y
+    == total_y(old ui.scrolls) + spins.sum(it => it.distance.y)
 
   spec under = control_under(result.pointer, old ui.shown)
   claim result.report.hovered == hover_of(under, play.is_down, play.hold?.id)
