@@ -25,6 +25,16 @@ pub fn Clip.visible(self) -> Rect {
 
 // The clip for the contents of a region that's declared inside this one.
 pub fn Clip.inner(self, viewport: Viewport, offset: Point) -> Clip {
+  spec left = @x.corner + viewport.x
+  spec top = @y.corner + viewport.y
+  claim result.corner().x == left - offset.x and result.corner().y == top - offset.y
+  claim every point: Point {
+    result.visible().contains(point)
+      == (@visible().contains(point)
+        and 0 <= point.x - left < viewport.width
+        and 0 <= point.y - top < viewport.height)
+  }
+
   Clip {
     x: @x.inner(viewport.x, viewport.width, offset.x),
     y: @y.inner(viewport.y, viewport.height, offset.y),

@@ -6,11 +6,13 @@ import ./proofs/frames {
   has_request, run, stored,
 }
 import ./proofs/overlaps {
-  Placed, find_alike, finds_the_top, is_on_top, limit_of, shows, shows_offsets,
+  Placed, find_alike, finds_the_top, is_on_top, is_top, is_visible, reached_is_visible, limit_of,
+  shows, shows_offsets,
 }
 import ./proofs/strokes {
   Stroke, Ending, position_of, spins_ahead_of, spins_of, spins_stay_put, stays_put, strokes_of,
 }
+import ./proofs/views { Drawn, are_true, draw }
 import ./scroll { total_x, total_y }
 import ./widgets { Drag, Duplicate, Event, Frame, Id, Offset, Point, Rect, Report, Ui }
 
@@ -80,6 +82,42 @@ pub fn only_the_top(edit ui: Ui<Int>, turn: Turn, id: Id) -> Outcome {
   }
 
   run(edit ui, turn.events, turn.calls)
+}
+
+// No part of a control that a region hides is hovered or pressed, by the previous frame's layout.
+pub fn nothing_hidden(edit ui: Ui<Int>, turn: Turn, id: Id) -> Outcome {
+  spec areas = old ui.shown.areas
+  spec was_pressed = result.answers.active.any(it => it.id == id and it.interaction.was_pressed)
+  claim if result.report.hovered == id or result.answers.hovered.has(id) or was_pressed {
+    result.pointer is some(point)
+      and any index, area in areas { area.owner == id and is_visible(areas, index, point) }
+  }
+
+  outcome = only_the_top(edit ui, turn, id)
+  prove every index in 0..areas.size {
+    if outcome.pointer is some(point) and is_top(areas, index, point) {
+      is_visible(areas, index, point)
+    }
+  } by {
+    if outcome.pointer is some(point) { reached_is_visible(areas, index, point) }
+  }
+
+  outcome
+}
+
+// The offset, the corner and the visible part that a region is told are the ones that the next
+// frame goes by. So what's drawn by them is just what isn't hidden from the pointer.
+pub fn views_drawn(edit ui: Ui<Int>, turn: Turn) -> List<Drawn> {
+  claim are_true(result, ui.shown.areas)
+
+  var views = List<Drawn>()
+  _ = ui.frame(turn.events, (edit frame) => {
+    var drawn = List<Drawn>()
+    draw(edit frame, turn.calls, edit drawn)
+    views = drawn
+  })
+
+  views
 }
 
 // A control that's pressed or released finds the pointer at that very point, whatever input has

@@ -173,6 +173,8 @@ pub fn Frame.request_frame(edit self) { @wants_another = true }
 pub fn Frame.id(self, name: Str) -> Id { @current_scope.child(name) }
 
 // Runs `declare` in a nested scope, whose names are distinct from those of every other scope.
+//
+// This and `region` are inline so that proofs can follow a caller that recurses through them.
 pub inline fn Frame.scope<State: Owned, R: Owned, E>(
   edit self,
   name: Str,

@@ -62,6 +62,35 @@ pub spec fn is_on_top(layout: Layout, id: Id, point: Point) -> Bool {
   any top, area in layout.areas { area.owner == id and is_top(layout.areas, top, point) }
 }
 
+// The area has this point of the window, and so does every viewport around it, whatever their
+// ranks.
+pub spec fn is_visible(areas: [Area], index: Int, point: Point) -> Bool {
+  decreases max(index + 1, 0)
+
+  index < 0 or (covers(areas, index, point) and is_visible(areas, parent_of(areas, index), point))
+}
+
+pub proof fn reached_is_visible(areas: [Area], index: Int, point: Point) {
+  decreases max(index + 1, 0)
+
+  claim if is_reached(areas, index, point) { is_visible(areas, index, point) }
+
+  if index >= 0 { reached_is_visible(areas, parent_of(areas, index), point) }
+}
+
+// Later declarations neither move an area nor change what viewports hide of it.
+pub proof fn stays_in_place(early: [Area], all: [Area], index: Int) {
+  require early.is_prefix_of(all) and index < early.size
+  decreases max(index + 1, 0)
+
+  claim corner_of(all, index) == corner_of(early, index)
+  claim every point: Point {
+    is_visible(all, index, point) == is_visible(early, index, point)
+  }
+
+  if index >= 0 { stays_in_place(early, all, parent_of(early, index)) }
+}
+
 // The areas that are reached make one chain, each directly inside the one before.
 proof fn no_branches(areas: [Area], first: Int, second: Int, point: Point) {
   require is_reached(areas, first, point) and is_reached(areas, second, point) and first < second
