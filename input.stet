@@ -164,10 +164,6 @@ pub proof fn wheels_keep_their_turn(queue: Queue, late: [Event]) {
   }
 
   if not queue.is_valid() { return }
-  spins = spins_of(queue.received)
-  taken = queue.wheels_taken()
-  prove taken == 0 or spins[taken - 1].changes_before <= queue.taken()
-  prove taken == spins.size or spins[taken].changes_before >= queue.taken()
   spins_stay_put(queue.received, late, queue.taken() - 1)
   spins_stay_put(queue.received, late, queue.taken())
 }

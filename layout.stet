@@ -75,6 +75,8 @@ pub fn Layout.area_at(self, point: Point) -> Size? {
   var found: Size? = none, inner = point
   while find_top(@areas, found, inner) is some(index) {
     decreases @areas.size - (found else -1)
+
+    // What's found so far is on top, and `inner` is the same point in its content's coordinates.
     invariant is_reached(@areas, found else -1, point)
     invariant inner.x == point.x - corner_of(@areas, found else -1).x
     invariant inner.y == point.y - corner_of(@areas, found else -1).y

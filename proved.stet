@@ -495,7 +495,6 @@ pub fn press_among_wheels(
 
   spec number = ui.pointer.finished()
   prove spins_ahead_of(early, 2 * number) == spins_of(early).size
-  prove spins_ahead_of(early + [Event.press(point)], 2 * number) == spins_of(early).size
   proof spins_stay_put(early + [Event.press(point)], late, 2 * number)
   proof stays_put(early + [Event.press(point)], late, number)
   run(edit ui, turn.events, turn.calls)

@@ -360,7 +360,6 @@ fn make_region(
   claim if are_right(old answers, old frame) { are_right(answers, frame) }
 
   spec start = frame
-  spec was_right = are_right(answers, frame)
   spec names = frame.current_scope.names + [region.name]
   spec opening = [Act.control(names), Act.scope(names)]
   spec own = [region.placed(frame.current_scope.names, frame.layout.open_region)]
@@ -381,11 +380,9 @@ fn make_region(
     prove has_made(start, opened, opening)
     prove has_placed(start.layout, opened.layout, own)
     prove has_scrolled(start, opened, own, turned)
-    prove if was_right { are_right(answers, opened) }
 
     make_calls(edit inner, region.calls, turned, edit answers)
     proof made_in_turn(start, opened, inner, opening, acts_of(names, region.calls))
-    prove has_made(start, inner, acts)
     prove has_placed(start.layout, inner.layout, added)
     prove has_scrolled(start, inner, added, turned)
     if region.does_fail { fail Broken {} }

@@ -48,6 +48,7 @@ proof fn stay_true(views: [Drawn], early: [Area], all: [Area]) {
 
   claim are_true(views, all)
 
+  // A view's corner and visible part only depend on the areas up to its own.
   prove every it in views { is_true(it.view, all, it.index) } by {
     stays_in_place(early, all, it.index)
   }
@@ -60,11 +61,7 @@ pub fn draw(edit frame: Frame<Int>, calls: [Call], edit views: List<Drawn>) {
   proved require is_right(frame, views)
   claim is_right(frame, views) and has_grown(old frame, frame)
 
-  for call in calls {
-    invariant is_right(frame, views) and has_grown(old frame, frame)
-
-    draw_one(edit frame, call, edit views)
-  }
+  for call in calls { draw_one(edit frame, call, edit views) }
 }
 
 fn draw_one(edit frame: Frame<Int>, call: Call, edit views: List<Drawn>) {
@@ -86,10 +83,7 @@ fn draw_one(edit frame: Frame<Int>, call: Call, edit views: List<Drawn>) {
     :region(it) => {
       Inside { content, jump_to } = it.inside
       frame.region(it.name, it.viewport, content, it.layer, jump_to, (edit inner, view) => {
-        proof stay_true(views, before, inner.layout.areas)
         proof stays_in_place(before, inner.layout.areas, around)
-        prove is_clip_of(inner.clip, inner.layout.areas, index)
-        prove is_true(view, inner.layout.areas, index)
         views.push(Drawn { index, view })
         draw(edit inner, it.calls, edit views)
         if it.does_fail { fail Broken {} }
