@@ -1,6 +1,6 @@
 // Times frames of far more controls than a panel has. Each is three scopes deep and remembers a
 // number, and a burst of clicks is queued throughout.
-import widgets { Event, Point, Rect, Ui }
+import widgets { Distance, Event, Extent, Point, Rect, Ui }
 
 const frame_count = 100
 
@@ -30,8 +30,30 @@ fn time_frames(control_count: Int) -> Duration {
   (Clock.monotonic() - start) / frame_count
 }
 
+// The rows are in a region, and each frame brings a hundred wheels.
+fn time_scrolling(row_count: Int) -> Duration {
+  names = List.filled_by(row_count, index => "row {index}")
+  viewport = Rect { x: 0, y: 0, width: 200, height: 400 }
+  content = Extent { width: 200, height: row_count * 20 }
+  wheels = List.filled(100, Event.wheel(Distance { x: 0, y: 1 }))
+  events = [Event.move(Point { x: 5, y: 5 })] + wheels
+  var ui = Ui<Int>.new()
+
+  start = Clock.monotonic()
+  for _ in 0..frame_count {
+    _ = ui.frame(events, (edit frame) => frame.region("list", viewport, content, (edit list, _) => {
+      for index, name in names {
+        list.control(name, Rect { x: 0, y: index * 20, width: 200, height: 20 })
+      }
+    }))
+  }
+
+  (Clock.monotonic() - start) / frame_count
+}
+
 fn main() {
   for count in [100, 1_000, 10_000, 100_000] {
     Console.print("{count} controls: {time_frames(count)} a frame")
+    Console.print("{count} rows, scrolling: {time_scrolling(count)} a frame")
   }
 }
