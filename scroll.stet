@@ -54,12 +54,14 @@ fn add(total: Int, distance: Coordinate) -> Int {
 
 // Offers a wheel to each region around the control on top, from the inside out.
 fn turn_wheel(edit scrolls: Memory<Scroll>, wheel: Wheel, shown: Layout) -> Distance {
+  claim terminates
   claim total_x(scrolls) + result.x == total_x(old scrolls) + wheel.distance.x
   claim total_y(scrolls) + result.y == total_y(old scrolls) + wheel.distance.y
 
   point = wheel.cursor.position() else return wheel.distance
   var rest = wheel.distance, next = shown.area_at(point)
   while next is some(index) {
+    decreases next else -1
     invariant total_x(scrolls) + rest.x == total_x(old scrolls) + wheel.distance.x
     invariant total_y(scrolls) + rest.y == total_y(old scrolls) + wheel.distance.y
 
