@@ -4,6 +4,7 @@ import ./geometry { Coordinate, Distance, Extent, Offset, Point, Viewport }
 import ./input { Wheel }
 import ./layout { Layout }
 import ./memory { Memory }
+import ./proofs/overlaps { limit_of }
 
 type Length = Int where 0 <= it <= 0x7fff_ffff
 
@@ -17,6 +18,10 @@ pub fn Scroll.offset(self) -> Point { Point { x: @x.offset, y: @y.offset } }
 
 // Brings the offset, or the one to jump to, within a new declaration's limits.
 pub fn Scroll.fitted(self, viewport: Viewport, content: Extent, jump_to: Offset?) -> Scroll {
+  // The next wheels stop at these, so they can't move what this declaration would take back.
+  claim result.x.limit == limit_of(viewport.width, content.width)
+  claim result.y.limit == limit_of(viewport.height, content.height)
+
   Scroll {
     x: fit(jump_to?.x else @x.offset, viewport.width, content.width),
     y: fit(jump_to?.y else @y.offset, viewport.height, content.height),
