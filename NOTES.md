@@ -1,8 +1,8 @@
 # Notes
 
 ## Open questions about the spec
-1. **Does a region that repeats a control's identity keep its stored offset in use?** The ticket says
-   both that it leaves that offset alone, and that an offset is in use whenever its region is
+1. **Does a region that repeats a control's identity keep its stored offset in use?** The ticket
+   says both that it leaves that offset alone, and that an offset is in use whenever its region is
    declared. Today it's kept, unchanged, so a list that clashes with a button for a while comes back
    where it was. The alternative is to retire it, as if the region weren't declared.
 2. **Should a press wait a frame after a wheel that went unused?** Today it doesn't, as after any

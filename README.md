@@ -1,7 +1,7 @@
 # widgets
-Hover, press, capture and remembered state for interfaces that declare their controls afresh on
-every frame, such as debug panels. You pass in the pointer's events and name some rectangles, and
-get back what happened to each. The window, the layout and the drawing stay yours.
+Hover, press, capture, scrolling and remembered state for interfaces that declare their controls
+afresh on every frame, such as debug panels. You pass in the pointer's events and name some
+rectangles, and get back what happened to each. The window, the layout and the drawing stay yours.
 
 Add it with `stet add PATH/TO/THIS/FOLDER local/widgets`.
 
@@ -35,26 +35,48 @@ fn main() {
 
 demo/main.stet is a whole panel, with buttons, a slider and sections that can be reordered.
 
+A region scrolls and clips what's declared inside it:
+
+```stet
+import local/widgets { Extent, Frame, Rect }
+
+pub fn declare_list(edit frame: Frame<Int>, names: [Text]) {
+  viewport = Rect { x: 0, y: 0, width: 100, height: 30 }
+  content = Extent { width: 100, height: 10 * names.size }
+  frame.region("list", viewport, content, (edit list, view) => {
+    for index, name in names {
+      rect = Rect { x: 0, y: 10 * index, width: 80, height: 10 }
+      row = list.control(name, rect)
+
+      // A real program would draw the row there, clipped to view.visible.
+      if row.is_hovered { Console.print("{name} is at {view.corner.y + rect.y}") }
+    }
+  })
+}
+```
+
 ## Calls
 | Call | What it does |
 |-|-|
 | `Ui<State>.new(grace_frames = 0)` | Makes an interface. For several kinds of state, make State a record or a variant. |
-| `ui.frame(events, declare)` | Runs a frame, and returns a Report: `needs_frame`, `hovered`, `holder` and `duplicates`. `declare` has to handle its own failures, so that every frame ends. |
+| `ui.frame(events, declare)` | Runs a frame, and returns a Report: `needs_frame`, `hovered`, `holder`, `duplicates` and `unused_wheel`. `declare` has to handle its own failures, so that every frame ends. |
 | `ui.remembered(id)` | Reads state between frames. `Id.of(["toolbar", "add"])` makes an identity. |
 | `frame.control(name, rect, layer = 0)` | Declares a control, and returns its Interaction: `is_hovered`, `is_held`, `was_pressed`, `was_released`, `was_clicked`, `was_canceled` and `drag`. |
 | `frame.scope(name, declare)` | Nests names, and passes on what `declare` returns or fails with. Name a list's rows by their keys, and not by their positions. |
+| `frame.region(name, viewport, content, layer = 0, jump_to = none, declare)` | Declares a region, which is both a control and a scope, and passes on what `declare` returns or fails with. `declare` also gets a View: `interaction`, `offset`, and in window coordinates the content's `corner` and the viewport's `visible` part. |
 | `frame.remember(name, initial)` | Returns the state under that name, to read or change in place. |
 | `frame.id(name)`, `frame.pointer()` | The identity that a name has here, and where the pointer is in this frame. |
 | `frame.request_frame()` | Asks for another frame, for an animation or a change that no input caused. |
 
 The events are `:move(point)`, `:press(point)`, `:release(point)`, `:leave` (the pointer left the
-window) and `:cancel` (the window lost the focus). There's one pointer, with one button.
-Coordinates are whole numbers, and a point's fit in 32 bits.
+window), `:cancel` (the window lost the focus) and `:wheel(Distance { x, y })`. There's one pointer,
+with one button. Coordinates are whole numbers, and those of a point, a distance, a viewport and a
+content's size fit in 32 bits.
 
 ## How it behaves
 - **Overlaps** are resolved by the previous frame's rectangles: the highest layer wins, and then the
   latest declaration. To block what's behind a dialog, or to notice a click outside a menu, declare
-  a control as its backdrop. To clip a control, pass the part of it that's visible.
+  a control as its backdrop. To clip a control, put it in a region.
 - **A press** gives the control under it the hold, until a release, a cancel or a frame that doesn't
   declare it. Nothing else is hovered meanwhile. A release over the holder is a click.
 - **A drag** is at the last point reported from its press up to its ending, as far as the frames
@@ -63,6 +85,18 @@ Coordinates are whole numbers, and a point's fit in 32 bits.
 - **Rapid input** is queued. A frame acts on one press, release or cancel, and moves are merged. A
   press waits one frame after a release or a cancel, to land on whatever that click changed, so a
   burst takes three frames for each click.
+- **A region** ranks among its neighbors as one control. Its contents lie above it, and their layers
+  rank them only among themselves. They're placed from the content's corner and clipped to every
+  viewport around them, but count as declared even when hidden. The pointer and drags stay in window
+  coordinates.
+- **An offset** starts at (0, 0), and each declaration brings it between 0 and the content's size
+  minus the viewport's. `jump_to` sets it at once, over that frame's wheel. It's kept and retired as
+  state is, apart from your own. A region that repeats a control's identity stays at (0, 0).
+- **The wheel** goes to the innermost region that is, or encloses, the control on top where it
+  happened, by the previous frame's layout. Positive distances increase the offset. On each axis,
+  what a region can't use passes outward, and `unused_wheel` totals what none used. Wheels are
+  queued in order with clicks, wait as a press does, and scroll during a hold too. Consecutive ones
+  share a frame of their own.
 - **Duplicates** are reported. Each frame's first declaration responds, and the others stay idle but
   still cover what's beneath them. The hold and the state belong to the identity, so duplicates
   share them, and one can get a click that began on another. Opening a scope twice is reported too.
@@ -71,38 +105,52 @@ Coordinates are whole numbers, and a point's fit in 32 bits.
 
 A frame of 1,000 controls, each with its own scope and state, took 0.4 ms in bench/main.stet, and
 one of 10,000 took 7 ms. A call costs more the deeper its scope is: a frame of 100 nested scopes,
-each with a control and state, took 0.6 ms, and one of 1,000 took 60 ms.
+each with a control and state, took 0.6 ms, and one of 1,000 took 60 ms. Each wheel looks
+through the controls once for each level of regions under it: a frame of 10,000 rows in a region,
+with 100 wheels, took 5 ms.
 
 ## What's proved
 The rules about whole frames are in proved.stet. They're proved for a `Ui<Int>`, any events, and any
-calls in scopes of any depth, which may return or fail. What a list of events means is spelled out
-in proofs/strokes.stet, and which control is on top in proofs/overlaps.stet.
+calls in scopes and regions of any depth, which may return or fail. What a list of events means is
+spelled out in proofs/strokes.stet, and which control is on top in proofs/overlaps.stet.
 
 - **Holds.** In a frame, at most one control is held, pressed, released, clicked or dragged, and at
   most one is hovered. A hold begins only with a press on its control, and never passes to another
   identity. It lasts until a release, a cancel, a second press or a frame that doesn't declare the
   control, which doesn't get it back by returning.
 - **Overlaps.** Only the control that the previous frame put on top is hovered or pressed, for any
-  rectangles and layers. It is hovered whenever the button is up or it holds the pointer. A
+  rectangles, layers and regions. It is hovered whenever the button is up or it holds the pointer. A
   rectangle has just the points from its left and top edges up to, and not on, the others.
+- **Clipping.** No part of a control that a region hides is hovered or pressed, by the previous
+  frame's layout. The offset, the corner and the points of the visible part that a region is told
+  are the ones that its layout goes by.
+- **Offsets.** A frame shows each region at the offset that it jumps to, or else where the wheels
+  left the stored one, brought within its limits. A duplicate is at (0, 0).
+- **Wheels.** Each is played once, in order with presses, releases and cancels, however the events
+  are split among frames. When a press is acted on, earlier frames have played every wheel before
+  it, and none after it. On each axis, what a frame's wheels move the stored offsets by, plus what
+  it reports unused, is the distance that they brought. Which region they move is only tested.
 - **The pointer.** In the frame of a press, a release or a cancel, `frame.pointer()` is where that
-  happened. While a press waits, it stays where it was, and otherwise it's at the newest position.
-  The hover goes by that position.
+  happened, and in a frame of wheels it's where the last one did. While a press or a wheel waits, it
+  stays where it was, and otherwise it's at the newest position. The hover goes by that position.
 - **One click.** A press on a control that stays declared makes one click, on that control alone, if
   it's released over it, and otherwise none. That holds for a quick click or a slow one, behind any
   other input, and however the layout changes. A release that has arrived by the frame of its press
-  is judged by the same layout as the press, and any other by the previous frame's.
+  is judged by the same layout as the press, even behind wheels, and any other by the previous
+  frame's.
 - **Bursts.** No press, release or cancel that changes the button is lost, repeated or put out of
-  order. While each frame makes the same calls, the clicks are exactly those that the events
-  describe, in order, however they're split among frames. That includes input before the first
-  frame.
+  order. While each frame makes the same calls, and there are either no regions or no wheels, the
+  clicks are exactly those that the events describe, in order, however they're split among frames.
+  That includes input before the first frame.
 - **Drags.** However a drag's events are split among frames, and whatever input came before them,
-  each frame after its press puts it at the last point reported so far, up to its ending. Its steps
-  add up to the way there. This is for a control that stays declared.
+  each frame after its press puts it at the last point reported so far, up to its ending, though a
+  frame of wheels only takes it as far as those. Its steps add up to the way there. This is for a
+  control that stays declared.
 - **Sleep.** If `needs_frame` is false, no frame was requested, all input has been acted on, and the
   report's hover is right for the newest position and this frame's own controls. It's only true for
   the reasons in NOTES.md, or a request. Once input stops, and the calls stay the same with no
-  request, it's false within three frames for each unfinished press, and three more.
+  request, it's false within three frames for each unfinished press, two for each waiting wheel, and
+  three more.
 - **Identities.** An identity is the names of its scopes, outermost first, and then its own, whether
   a frame or `Id.of` made it.
 - **Duplicates.** A control or a scope is reported once for each time that a frame repeats it, and
@@ -110,12 +158,17 @@ in proofs/strokes.stet, and which control is on top in proofs/overlaps.stet.
 - **State.** After any session, an identity has the value that was last stored under it, until it
   has gone unused for more than `grace_frames` frames in a row, and then has none. Remembering a
   name returns what's stored under it, and changing that changes no other state.
-- No index or sum in the package goes out of range. A point's range is checked at run time, where
-  you make one, and so is that of `grace_frames`, which is from 0 to 2^56.
+- No index or sum in the package goes out of range. The 32-bit ranges are checked at run time, where
+  you make or pass such a value, and so is that of `grace_frames`, which is from 0 to 2^56. Three
+  totals are checked on every call, and would only overflow with regions a hundred million deep,
+  2^32 wheels in one frame, or 2^62 presses.
 
 These are only tested, mostly by random sessions against a plain model, which have nested scopes,
-any layers and two dimensions (tests/model.tests):
-- The clicks of a whole burst while the layout changes. Each of its presses is proved by itself.
-- The order of `duplicates`, what `scope` returns or fails with, the default layer and the texts of
-  identities and duplicates.
+regions, wheels, any layers and two dimensions (tests/model.tests):
+- The clicks of a whole burst while the layout changes or scrolls. Each of its presses is proved by
+  itself.
+- Which regions a wheel moves, how far and in what order, and that their offsets are still stored.
+- What becomes of an offset in frames that leave its region out, or declare it only as a duplicate.
+- The order of `duplicates`, what `scope` and `region` return or fail with, the default layers and
+  the texts of identities and duplicates.
 - A State other than Int. The examples use a Text, an optional and a type that can't be copied.
