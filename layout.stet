@@ -2,7 +2,7 @@
 
 import ./geometry { Point, Rect }
 import ./id { Id }
-import ./proofs/overlaps { corner_of, is_reached, is_top }
+import ./proofs/overlaps { corner_of, is_reached, is_top, one_top }
 
 // A duplicate's area has no owner. It covers what's beneath it, but nobody responds for it.
 pub data Area {
@@ -64,7 +64,19 @@ pub fn Layout.close_region(edit self) {
 }
 
 // The control that a pointer at this point would touch.
-pub fn Layout.control_at(self, point: Point) -> Id? { @areas[try @area_at(point)].owner }
+pub fn Layout.control_at(self, point: Point) -> Id? {
+  claim every index in 0..@areas.size {
+    if is_top(@areas, index, point) { result == @areas[index].owner }
+  }
+
+  claim if result is not none {
+    any index in 0..@areas.size { is_top(@areas, index, point) }
+  }
+
+  found = @area_at(point)
+  proof one_top(@areas, found else -1, point)
+  @areas[try found].owner
+}
 
 // This only looks inside a region that's on top at the point. That's what clips its contents, and
 // ranks them all as one control.

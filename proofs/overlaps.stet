@@ -117,16 +117,19 @@ proof fn top_is_last(areas: [Area], top: Int, other: Int, point: Point) {
   }
 }
 
+pub proof fn one_top(areas: [Area], found: Int, point: Point) {
+  require is_top(areas, found, point)
+
+  claim every top in 0..areas.size {
+    if is_top(areas, top, point) { top == found }
+  } by {
+    top_is_last(areas, top, found, point)
+    top_is_last(areas, found, top, point)
+  }
+}
+
 pub proof fn finds_the_top(layout: Layout, id: Id, point: Point) {
   claim (layout.control_at(point) == id) == is_on_top(layout, id, point)
-
-  found = layout.area_at(point) else -1
-  prove every top in 0..layout.areas.size {
-    if is_top(layout.areas, top, point) { top == found }
-  } by {
-    top_is_last(layout.areas, top, found, point)
-    top_is_last(layout.areas, found, top, point)
-  }
 }
 
 // A declaration, with the whole path of its name, and the position of the region around it.
