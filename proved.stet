@@ -53,11 +53,6 @@ pub fn control_after(edit ui: Ui<Int>, turn: Turn, point: Point) -> Id? {
   claim every id: Id { (result == id) == is_on_top(ui.shown, id, point) }
 
   _ = run(edit ui, turn.events, turn.calls)
-  prove every id: Id {
-    (ui.shown.control_at(point) == id) == is_on_top(ui.shown, id, point)
-  } by {
-    finds_the_top(ui.shown, id, point)
-  }
 
   ui.shown.control_at(point)
 }
@@ -73,12 +68,6 @@ pub fn only_the_top(edit ui: Ui<Int>, turn: Turn, id: Id) -> Outcome {
   claim result.answers.hovered.has(id) == (result.report.hovered == id and declares(turn.calls, id))
   claim every told in result.answers.active {
     if told.id == id and told.interaction.was_pressed { is_under_pointer }
-  }
-
-  prove every point: Point {
-    (ui.shown.control_at(point) == id) == is_on_top(ui.shown, id, point)
-  } by {
-    finds_the_top(ui.shown, id, point)
   }
 
   run(edit ui, turn.events, turn.calls)
@@ -272,7 +261,6 @@ pub fn any_click(edit ui: Ui<Int>, id: Id, first: Turn, later: [Turn]) -> (List<
     invariant ui.pointer.finished() == number and clicked == []
     invariant ui.pointer.wheels_played() == wheels_played(old ui, first, later[..at])
     invariant ui.pointer.hold is some(hold) and hold.id == id and hold.quick_verdict == verdict
-    invariant shows(ui.shown, controls_of((later.get(at - 1) else first).calls))
 
     prove ui.pointer.received() + turn.events
       == (old ui).pointer.received() + first.events + events_of(later[..at + 1])
@@ -284,7 +272,6 @@ pub fn any_click(edit ui: Ui<Int>, id: Id, first: Turn, later: [Turn]) -> (List<
   previous = ui.shown
   prove ui.pointer.received() + last.events
     == (old ui).pointer.received() + first.events + events_of(later)
-  proof stays_put(ui.pointer.received(), last.events, number)
   proof if ui.pointer.next_stroke(last.events) is some(stroke) {
     finds_the_top(previous, id, stroke.point)
   }

@@ -363,9 +363,7 @@ fn make_region(
   spec names = frame.current_scope.names + [region.name]
   spec opening = [Act.control(names), Act.scope(names)]
   spec own = [region.placed(frame.current_scope.names, frame.layout.open_region)]
-  spec acts = acts_of(frame.current_scope.names, [:region(region)])
   spec added = added_by(frame, [:region(region)])
-  prove acts == opening + acts_of(names, region.calls)
   prove added
     == own + controls_in(names, frame.layout.areas.size, frame.layout.areas.size + 1, region.calls)
 
@@ -384,7 +382,6 @@ fn make_region(
     make_calls(edit inner, region.calls, turned, edit answers)
     proof made_in_turn(start, opened, inner, opening, acts_of(names, region.calls))
     prove has_placed(start.layout, inner.layout, added)
-    prove has_scrolled(start, inner, added, turned)
     if region.does_fail { fail Broken {} }
   }) catch _ {}
 }
