@@ -1,14 +1,14 @@
 # Notes
 
 ## Open questions about the spec
-1. **Does a region that repeats a control's identity keep its stored offset in use?** The ticket
-   says both that it leaves that offset alone, and that an offset is in use whenever its region is
-   declared. Today it's kept, unchanged, so a list that clashes with a button for a while comes back
-   where it was. The alternative is to retire it, as if the region weren't declared.
-2. **Should a press wait a frame after a wheel that went unused?** Today it doesn't, as after any
-   other wheel. But the caller only learns of that distance from the report, once the frame is
-   declared. So if a game zooms by it, a click that's queued right behind lands on the layout from
-   before the zoom. The alternative is to wait for one frame, as after a release.
+1. **Is wheel distance that doesn't make a whole step kept?** The ticket's cases only have whole
+   rows. Today the offset keeps it and only what's shown is rounded, so ten wheels of 1 move a row
+   of 10. Dropping it would break rules 11 and 12, and passing it outward would leave a trackpad
+   unable to move the list. So rule 12 counts the offset that's kept, which may be ahead of the one
+   that the caller gets, by less than a step.
+2. **Does a jump, or a changed declaration, keep its part of a step too?** Today it does, since the
+   ticket only rounds what's shown. With rows of 10, a jump to 29 is shown at 20, and then a wheel
+   of 1 shows 30, or dropping the step shows 29. The alternative is to keep 20.
 
 ## Rules that must always hold
 1. At most one control holds the pointer, and only a press on that control gives it the hold.
@@ -29,7 +29,10 @@
 11. A press lands on a layout that shows every earlier wheel and no later one, however events are
     split among frames.
 12. Offsets stay within their limits, and wheel distance is never lost or doubled: what it moved
-    regions by, plus what's reported unused, equals what came in.
+    regions by, plus what's reported unused, equals what came in. That includes any part of a step
+    that a region has moved by, and doesn't show yet.
+13. A region with a step is only ever shown at a multiple of it, or at its limit.
+14. On an axis with no step, a region is shown at exactly its offset.
 
 ## Other rules
 - A rectangle includes its left and top edges, and not the others. One whose width or height is zero
@@ -56,8 +59,13 @@
 - A wheel moves regions before its frame declares them. That distance counts as used even if the
   frame then jumps, shrinks the content or leaves the region out.
 - A wheel doesn't keep an offset in use, and neither does a plain control with the region's name.
-- A region that repeats a control's identity ignores a jump. It still clips and ranks its contents,
-  and those that repeat nothing respond. One that only repeats a scope is reported, and scrolls.
+- A region that repeats a control's identity ignores a jump, and keeps its stored offset in use,
+  unchanged. It still clips and ranks its contents, and those that repeat nothing respond. One that
+  only repeats a scope is reported, and scrolls.
+- A region with a step is always shown at the multiple below, whichever way it's scrolling. So from
+  a whole row, the least wheel backward shows the row before, while forward takes a whole step.
+- A region that's shown at 0 may still keep part of a step. A wheel backward uses that up before any
+  distance passes outward.
 - A viewport that's wholly hidden has a visible part whose width or height is 0.
 - Another frame is needed while input is queued, and after a press, a release, a cancel, a wheel, a
   drag that moved, a lost hold, a change of hover or a layout that would change the hover.

@@ -96,7 +96,8 @@ content's size fit in 32 bits.
   happened, by the previous frame's layout. Positive distances increase the offset. On each axis,
   what a region can't use passes outward, and `unused_wheel` totals what none used. Wheels are
   queued in order with clicks, wait as a press does, and scroll during a hold too. Consecutive ones
-  share a frame of their own.
+  share a frame of their own. A press doesn't wait for a caller that zooms by `unused_wheel`, so a
+  click that's queued right behind such a wheel lands on the layout from before the zoom.
 - **Duplicates** are reported. Each frame's first declaration responds, and the others stay idle but
   still cover what's beneath them. The hold and the state belong to the identity, so duplicates
   share them, and one can get a click that began on another. Opening a scope twice is reported too.
