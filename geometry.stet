@@ -17,7 +17,7 @@ pub data Rect { x: Int, y: Int, width: Int, height: Int }
 // The rectangle that a region shows its contents through.
 pub type Viewport = Rect where fits(it.x) and fits(it.y) and fits(it.width) and fits(it.height)
 
-// The size of a region's content. A negative one counts as 0.
+// The size of a region's content, or of its step. A negative one counts as 0.
 pub data Extent { width: Coordinate, height: Coordinate }
 
 fn fits(number: Int) -> Bool { Coordinate.of(number) is not none }

@@ -1,4 +1,4 @@
-// How far a region has scrolled, how far it may, and how the wheel moves it.
+// How far a region has scrolled, how far it may, where it's shown, and how the wheel moves it.
 
 import ./geometry { Coordinate, Distance, Extent, Offset, Point, Viewport }
 import ./input { Wheel }
@@ -13,8 +13,16 @@ pub data Axis { offset: Length = 0, limit: Length = 0 } where offset <= limit
 // The limits are those of the region's latest declaration.
 pub data Scroll { x: Axis = Axis {}, y: Axis = Axis {} }
 
-// The point of the content that's at the viewport's corner.
-pub fn Scroll.offset(self) -> Point { Point { x: @x.offset, y: @y.offset } }
+// The point of the content that's shown at the viewport's corner. The offset itself is never
+// rounded, so that wheels of less than a step add up.
+pub fn Scroll.shown(self, step: Extent) -> Point {
+  Point { x: @x.shown(step.width), y: @y.shown(step.height) }
+}
+
+// The limit needn't be a multiple, or the last row might never be seen whole.
+fn Axis.shown(self, step: Coordinate) -> Length {
+  if step <= 1 or @offset == @limit { @offset } else { @offset - @offset % step }
+}
 
 // Brings the offset, or the one to jump to, within a new declaration's limits.
 pub fn Scroll.fitted(self, viewport: Viewport, content: Extent, jump_to: Offset?) -> Scroll {

@@ -50,7 +50,7 @@ pub data Interaction {
 pub data View {
   interaction: Interaction,
 
-  // How far the content has scrolled.
+  // How far the content is shown as scrolled. With a step, that's a multiple of it or the limit.
   offset: Offset,
 
   // Where the content's top left corner is in the window. Add this to a rectangle to draw it.
@@ -220,6 +220,9 @@ pub fn Frame.control(edit self, name: Str, rect: Rect, layer: Int = 0) -> ignora
 //
 // Its offset is kept from frame to frame, as state is, unless `jump_to` replaces it. If this frame
 // already has a control with the same identity, this one is reported and stays at (0, 0).
+//
+// On an axis whose `step` is more than 1, such as a row's height, it's shown at the multiple at or
+// below its offset, or else at its limit. The rest is kept, so small wheels add up to a whole step.
 pub inline fn Frame.region<State: Owned, R: Owned, E>(
   edit self,
   name: Str,
@@ -227,10 +230,11 @@ pub inline fn Frame.region<State: Owned, R: Owned, E>(
   content: Extent,
   layer: Int = 0,
   jump_to: Offset? = none,
+  step: Extent = Extent { width: 1, height: 1 },
   declare: fn(edit Frame<State>, View) -> R fails E,
 ) -> ignorable R fails E {
   outer = @clip
-  view = @open_region(name, viewport, content, layer, jump_to)
+  view = @open_region(name, viewport, content, layer, jump_to, step)
   answer = @scope(name, (edit inner) => declare(edit inner, view)) catch e {
     @close_region(outer)
     fail e
@@ -247,6 +251,7 @@ fn Frame.open_region(
   content: Extent,
   layer: Int,
   jump_to: Offset?,
+  step: Extent,
 ) -> View {
   id = @id(name)
   offset = if @layout.has(id) {
@@ -255,7 +260,7 @@ fn Frame.open_region(
   } else {
     edit scroll = @scrolls.remember(id, Scroll {})
     scroll = scroll.fitted(viewport, content, jump_to)
-    scroll.offset()
+    scroll.shown(step)
   }
 
   interaction = @add_control(id, viewport, layer, offset)

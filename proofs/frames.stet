@@ -281,7 +281,10 @@ spec fn is_scrolled(frame: Frame<Int>, controls: [Placed], turned: Memory<Scroll
 }
 
 spec fn is_stored(area: Area, id: Id, scrolls: Memory<Scroll>) -> Bool {
-  area.offset is none or (scrolls.get(id)?.offset() == area.offset and scrolls.age(id) == 0)
+  offset = area.offset else return true
+  scrolls.get(id)?.x.offset == offset.x
+    and scrolls.get(id)?.y.offset == offset.y
+    and scrolls.age(id) == 0
 }
 
 // Declaring the same regions again, from the offsets that they stored, would move none of them.
