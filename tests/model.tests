@@ -78,8 +78,13 @@ fn Listing.add_region(edit self, around: Surroundings, region: Region) {
       max(0, max(0, region.content.height) - max(0, viewport.height)),
     )
 
-    scrolled = bounded(region.jump() else @offsets.get(own.id) else offset(0, 0), limit)
-    @offsets[own.id] = scrolled
+    kept = bounded(region.jump() else @offsets.get(own.id) else offset(0, 0), limit)
+    @offsets[own.id] = kept
+    scrolled = offset(
+      stop_for(kept.x, limit.x, region.grid.width),
+      stop_for(kept.y, limit.y, region.grid.height),
+    )
+
     own.regions.insert(0, Scroller { id: own.id, limit })
   }
 
@@ -101,6 +106,13 @@ fn Listing.add_region(edit self, around: Surroundings, region: Region) {
 
 fn bounded(wanted: Offset, limit: Offset) -> Offset {
   offset(min(max(wanted.x, 0), limit.x), min(max(wanted.y, 0), limit.y))
+}
+
+// Goes back to the nearest place where a region may be shown.
+fn stop_for(kept: Int, limit: Int, step: Int) -> Int {
+  var stop = kept
+  while step > 1 and stop != limit and stop % step != 0 { stop -= 1 }
+  stop
 }
 
 fn overlap(a: Rect, b: Rect) -> Rect {

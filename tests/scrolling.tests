@@ -1,5 +1,5 @@
 // The harms that scrolling must never do, tested without the model.
-import widgets { Event, Offset, Point, Rect, Ui }
+import widgets { Event, Extent, Offset, Point, Rect, Ui }
 import ./helpers { extent, offset, point, rect, wheel }
 
 type Small = Int where -40 <= it <= 40
@@ -33,24 +33,32 @@ fn deliver(arrivals: [Arrival], run_frame: fn(edit Ui<Int>, [Event]) -> Bool) {
 }
 
 test "a press lands on the row that the wheels before it scrolled to" (arrivals: List<Arrival>) {
+  step = each(1, 7)
   var expected = List<Int>(), scrolled = 0, pointer: Int? = none
   for arrival in arrivals {
     if arrival.input is :move(y) | :press(y) | :release(y) { pointer = y }
     if arrival.input is :leave { pointer = none }
     if pointer is some(y) and y < 10 {
       if arrival.input is :wheel(_, distance) { scrolled = (scrolled + distance).clamp(0, 40) }
-      if arrival.input is :press(_) { expected.push(scrolled + y) }
+      top_row = if scrolled == 40 { 40 } else { scrolled / step * step }
+      if arrival.input is :press(_) { expected.push(top_row + y) }
     }
   }
 
   var pressed = List<Int>()
   deliver(arrivals, (edit ui, events) => {
     report = ui.frame(events, (edit frame) => {
-      frame.region("list", rect(0, 0, 10, 10), extent(10, 50), (edit list, _) => {
-        for row in 0..50 {
-          if list.control("{row}", rect(0, row, 10, 1)).was_pressed { pressed.push(row) }
-        }
-      })
+      frame.region(
+        "list",
+        rect(0, 0, 10, 10),
+        extent(10, 50),
+        step: extent(1, step),
+        (edit list, _) => {
+          for row in 0..50 {
+            if list.control("{row}", rect(0, row, 10, 1)).was_pressed { pressed.push(row) }
+          }
+        },
+      )
     })
 
     report.needs_frame
@@ -92,4 +100,43 @@ test "no distance is lost or doubled, and nothing hidden responds" (arrivals: Li
   }
 
   expect plus(moved, unused) == came_in
+}
+
+// What a frame showed of an inner region with this step, and what it passed outward.
+data Passed { inner: Offset, page: Offset, unused: Offset }
+
+fn frames_with(step: Extent, arrivals: [Arrival]) -> List<Passed> {
+  var frames = List<Passed>()
+  deliver(arrivals, (edit ui, events) => {
+    var offsets = (offset(0, 0), offset(0, 0))
+    report = ui.frame(events, (edit frame) => {
+      frame.region("page", rect(0, 1, 10, 10), extent(13, 18), (edit page, outer) => {
+        page.region("inner", rect(2, 4, 9, 9), extent(30, 30), step: step, (edit _, view) => {
+          offsets = (view.offset, outer.offset)
+        })
+      })
+    })
+
+    frames.push(Passed { inner: offsets.0, page: offsets.1, unused: report.unused_wheel })
+    report.needs_frame
+  })
+
+  frames
+}
+
+test "a step cuts no row, and loses no distance, however small the wheels" (
+  step: (Small, Small),
+  arrivals: List<Arrival>,
+) {
+  stepped = frames_with(extent(step.0, step.1), arrivals)
+  free = frames_with(extent(1, 1), arrivals)
+  expect stepped.size == free.size
+  for at, it in stepped {
+    expect it.page == free[at].page and it.unused == free[at].unused
+    axes = [(it.inner.x, free[at].inner.x, step.0), (it.inner.y, free[at].inner.y, step.1)]
+    for (shown, exact, size) in axes {
+      expect shown == 21 or shown % max(size, 1) == 0
+      expect 0 <= exact - shown < max(size, 1) and (shown == 21) == (exact == 21)
+    }
+  }
 }

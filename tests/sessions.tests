@@ -40,11 +40,21 @@ pub table Content | width: Int | height: Int {
   negative        | -1         | -1
 }
 
+// Steps that divide a limit, that don't, and that are beyond it.
+pub table Grid | width: Int | height: Int {
+  free         | 1          | 1
+  rows         | 0          | 7
+  columns      | 4          | -3
+  cells        | 6          | 4
+  huge         | 99         | 99
+}
+
 // The widget is its own control, and the scope's name is the widget's.
 pub data Region {
   widget: Widget,
   content: Content,
   jump_to: Spin?,
+  grid: Grid,
   calls: List<Call>,
   does_fail: Bool,
 }
@@ -75,6 +85,7 @@ type Change =
   | nest(Name)
   | enclose(Widget)
   | toggle_counts
+  | set_grid(Grid)
 
 pub type Step = send(Input) | send_two(Input, Input) | change(Change) | frame | two_frames
 
@@ -112,7 +123,7 @@ fn first_calls() -> List<Call> {
 }
 
 fn region(widget: Widget, calls: [Call]) -> Call {
-  :region(Region { widget, content: :roomy, jump_to: none, calls, does_fail: false })
+  :region(Region { widget, content: :roomy, jump_to: none, grid: :free, calls, does_fail: false })
 }
 
 // The same controls in two regions, one inside the other, and again beneath the inner one.
@@ -131,6 +142,7 @@ fn changed(calls: [Call], change: Change) -> List<Call> {
     :nest(name) => [scope(name, calls)]
     :enclose(widget) => [region(widget, calls)]
     :toggle_counts => toggle_counts(calls)
+    :set_grid(grid) => with_grid(calls, grid)
   }
 }
 
@@ -145,11 +157,19 @@ fn toggle_counts(calls: [Call]) -> List<Call> {
   })
 }
 
+fn with_grid(calls: [Call], grid: Grid) -> List<Call> {
+  calls.map(call => match call {
+    :scope(it) => Call.scope(Scope { ..it, calls: with_grid(it.calls, grid) })
+    :region(it) => :region(Region { ..it, grid, calls: with_grid(it.calls, grid) })
+    else => call
+  })
+}
+
 // The frames that some steps describe. Idle ones at the end let the queued input play out. A test
-// that calls this runs twice, beginning with regions and without.
+// that calls this runs three times, beginning with no regions, with free ones and with a grid.
 pub fn turns_of(steps: [Step]) -> List<Turn> {
   var turns = List<Turn>(), events = List<Event>()
-  var calls = if each(false, true) { first_regions() } else { first_calls() }
+  var calls = each(first_calls(), first_regions(), with_grid(first_regions(), :cells))
   for step in steps {
     match step {
       :send(input) => events.append(events_of(input))
@@ -209,7 +229,9 @@ fn make_calls(edit frame: Frame<Int>, calls: [Call], edit answers: Answers) {
         Widget { name, layer, .. } = it.widget
         id = frame.id(name.name)
         content = Extent { width: it.content.width, height: it.content.height }
-        frame.region(name.name, it.widget.rect(), content, layer, it.jump(), (edit inner, view) => {
+        step = Extent { width: it.grid.width, height: it.grid.height }
+        viewport = it.widget.rect()
+        frame.region(name.name, viewport, content, layer, it.jump(), step, (edit inner, view) => {
           answers.controls.push(Told { id, interaction: view.interaction })
           answers.views.push(view)
           make_calls(edit inner, it.calls, edit answers)
