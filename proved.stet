@@ -7,7 +7,7 @@ import ./proofs/frames {
 }
 import ./proofs/overlaps {
   Placed, find_alike, finds_the_top, is_on_top, is_top, is_visible, reached_is_visible, limit_of,
-  shows, shows_offsets,
+  shows, shows_offsets, stores_offsets,
 }
 import ./proofs/strokes {
   Stroke, Ending, position_of, spins_ahead_of, spins_of, spins_stay_put, stays_put, strokes_of,
@@ -446,12 +446,13 @@ pub fn no_distance_lost(edit ui: Ui<Int>, turn: Turn) -> Outcome {
   run(edit ui, turn.events, turn.calls)
 }
 
-// A frame shows each region where its own wheels left it, or where it jumps to, and never beyond
-// its limits. The next frame's wheels go on from there.
+// A frame shows each region at the stop for where its own wheels left it, or where it jumps to, and
+// never beyond its limits. The next frame's wheels go on from that offset, which isn't rounded.
 pub fn offsets_shown(edit ui: Ui<Int>, turn: Turn) -> Outcome {
   spec controls = controls_of(turn.calls)
   claim shows_offsets(ui.shown, controls, result.turned)
   claim shows_offsets(ui.shown, controls, ui.scrolls)
+  claim stores_offsets(ui.shown, controls, result.turned, ui.scrolls)
   claim every index, it in controls {
     if it.inside is some(inside) {
       ui.shown.areas[index].offset is some(offset)

@@ -4,7 +4,7 @@ import ./geometry { Coordinate, Distance, Extent, Offset, Point, Viewport }
 import ./input { Wheel }
 import ./layout { Layout }
 import ./memory { Memory }
-import ./proofs/overlaps { limit_of }
+import ./proofs/overlaps { limit_of, stop_of }
 
 type Length = Int where 0 <= it <= 0x7fff_ffff
 
@@ -21,6 +21,8 @@ pub fn Scroll.shown(self, step: Extent) -> Point {
 
 // The limit needn't be a multiple, or the last row might never be seen whole.
 fn Axis.shown(self, step: Coordinate) -> Length {
+  claim result == stop_of(@offset, @limit, step)
+
   if step <= 1 or @offset == @limit { @offset } else { @offset - @offset % step }
 }
 

@@ -1,6 +1,6 @@
 // Runs a frame that makes any calls, in scopes and regions of any depth, and proves what it tells
 // them. The rules in proved.stet are about frames that are run this way.
-import ./overlaps { Inside, Placed, has_offset, limit_of, shows, shows_offsets }
+import ./overlaps { Inside, Placed, has_offset, limit_of, shows, shows_offsets, stores_offsets }
 import ./strokes { spins_of }
 import ../layout { Area, Layout }
 import ../memory { Memory }
@@ -126,6 +126,7 @@ pub fn run(edit ui: Ui<Int>, events: [Event], calls: [Call]) -> Outcome {
   claim every id: Id { ui.shown.has(id) == declares(calls, id) }
   claim shows_offsets(ui.shown, controls_of(calls), result.turned)
   claim shows_offsets(ui.shown, controls_of(calls), ui.scrolls)
+  claim stores_offsets(ui.shown, controls_of(calls), result.turned, ui.scrolls)
   claim if play.wheel_count == 0 { identical(result.turned, old ui.scrolls) }
 
   spec played = (old ui).pointer.wheels_played()
@@ -270,21 +271,15 @@ spec fn has_scrolled(
 // were.
 spec fn is_scrolled(frame: Frame<Int>, controls: [Placed], turned: Memory<Scroll>) -> Bool {
   shows_offsets(frame.layout, controls, turned)
+    and stores_offsets(frame.layout, controls, turned, frame.scrolls)
     and (every area in frame.layout.areas {
       if area.owner is some(id) {
-        frame.has_declared(id) and is_stored(area, id, frame.scrolls)
+        frame.has_declared(id) and (area.offset is none or frame.scrolls.age(id) == 0)
       }
     })
     and every id: Id {
       frame.has_declared(id) or frame.scrolls.get(id) == turned.get(id)
     }
-}
-
-spec fn is_stored(area: Area, id: Id, scrolls: Memory<Scroll>) -> Bool {
-  offset = area.offset else return true
-  scrolls.get(id)?.x.offset == offset.x
-    and scrolls.get(id)?.y.offset == offset.y
-    and scrolls.age(id) == 0
 }
 
 // Declaring the same regions again, from the offsets that they stored, would move none of them.
@@ -296,6 +291,7 @@ proof fn keeps_offsets(frame: Frame<Int>, controls: [Placed], turned: Memory<Scr
       frame.scrolls.age(id) != 0 or kept.get(id) == frame.scrolls.get(id)
     } {
       shows_offsets(frame.layout, controls, kept)
+        and stores_offsets(frame.layout, controls, turned, kept)
     }
   }
 }
@@ -371,8 +367,9 @@ fn make_region(
     == own + controls_in(names, frame.layout.areas.size, frame.layout.areas.size + 1, region.calls)
 
   id = frame.id(region.name)
-  Inside { content, jump_to } = region.inside
-  frame.region(region.name, region.viewport, content, region.layer, jump_to, (edit inner, view) => {
+  Region { name, viewport, layer, .. } = region
+  Inside { content, jump_to, step } = region.inside
+  frame.region(name, viewport, content, layer, jump_to, step, (edit inner, view) => {
     answers.add(id, view.interaction)
     spec opened = inner
     prove opened.current_scope.names == names

@@ -136,7 +136,7 @@ pub proof fn finds_the_top(layout: Layout, id: Id, point: Point) {
 pub spec data Placed { names: List<Text>, rect: Rect, layer: Int, parent: Int?, inside: Inside? }
 
 // What a region declares besides its control.
-pub data Inside { content: Extent, jump_to: Offset? }
+pub data Inside { content: Extent, jump_to: Offset?, step: Extent }
 
 spec fn is_first(controls: [Placed], index: Int, id: Id) -> Bool {
   0 <= index < controls.size
@@ -166,8 +166,7 @@ pub spec fn shows(layout: Layout, controls: [Placed]) -> Bool {
     }
 }
 
-// Each region is at the offset that it jumped to, or else the stored one, brought within its
-// limits. A duplicate is at (0, 0).
+// Each region is shown at the stop for its offset. A duplicate is at (0, 0).
 pub spec fn shows_offsets(layout: Layout, controls: [Placed], stored: Memory<Scroll>) -> Bool {
   opaque
 
@@ -179,10 +178,52 @@ pub spec fn has_offset(area: Area, declared: Inside?, stored: Memory<Scroll>) ->
   inside = declared else return area.offset is none
   offset = area.offset else return false
   id = area.owner else return offset.x == 0 and offset.y == 0
-  wanted_x = inside.jump_to?.x else stored.get(id)?.x.offset else 0
-  wanted_y = inside.jump_to?.y else stored.get(id)?.y.offset else 0
-  offset.x == min(max(wanted_x, 0), limit_of(area.rect.width, inside.content.width))
-    and offset.y == min(max(wanted_y, 0), limit_of(area.rect.height, inside.content.height))
+  kept = kept_offset(area.rect, inside, stored.get(id))
+  offset.x == stop_of(kept.x, limit_of(area.rect.width, inside.content.width), inside.step.width)
+    and offset.y
+      == stop_of(kept.y, limit_of(area.rect.height, inside.content.height), inside.step.height)
+}
+
+// The offset that a region jumps to, or else the stored one, brought within its limits.
+pub spec fn kept_offset(viewport: Rect, inside: Inside, stored: Scroll?) -> Offset {
+  wanted_x = inside.jump_to?.x else stored?.x.offset else 0
+  wanted_y = inside.jump_to?.y else stored?.y.offset else 0
+  Offset {
+    x: min(max(wanted_x, 0), limit_of(viewport.width, inside.content.width)),
+    y: min(max(wanted_y, 0), limit_of(viewport.height, inside.content.height)),
+  }
+}
+
+// Where an offset is shown: at the multiple of the step below it, unless it's the limit.
+pub spec fn stop_of(offset: Int, limit: Int, step: Int) -> Int {
+  opaque
+
+  if step > 1 and offset != limit { offset / step * step } else { offset }
+}
+
+// Each region that isn't a duplicate has stored its exact offset, whatever its step.
+pub spec fn stores_offsets(
+  layout: Layout,
+  controls: [Placed],
+  before: Memory<Scroll>,
+  after: Memory<Scroll>,
+) -> Bool {
+  opaque
+
+  layout.areas.size == controls.size
+    and every index, it in controls { has_stored(layout.areas[index], it.inside, before, after) }
+}
+
+pub spec fn has_stored(
+  area: Area,
+  declared: Inside?,
+  before: Memory<Scroll>,
+  after: Memory<Scroll>,
+) -> Bool {
+  inside = declared else return true
+  id = area.owner else return true
+  kept = kept_offset(area.rect, inside, before.get(id))
+  after.get(id)?.x.offset == kept.x and after.get(id)?.y.offset == kept.y
 }
 
 pub spec fn limit_of(viewport: Int, content: Int) -> Int {

@@ -81,8 +81,8 @@ fn draw_one(edit frame: Frame<Int>, call: Call, edit views: List<Drawn>) {
       if it.does_fail { fail Broken {} }
     }) catch _ {}
     :region(it) => {
-      Inside { content, jump_to } = it.inside
-      frame.region(it.name, it.viewport, content, it.layer, jump_to, (edit inner, view) => {
+      Inside { content, jump_to, step } = it.inside
+      frame.region(it.name, it.viewport, content, it.layer, jump_to, step, (edit inner, view) => {
         proof stays_in_place(before, inner.layout.areas, around)
         views.push(Drawn { index, view })
         draw(edit inner, it.calls, edit views)
