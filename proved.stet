@@ -6,8 +6,8 @@ import ./proofs/frames {
   has_request, run, stored,
 }
 import ./proofs/overlaps {
-  Placed, find_alike, finds_the_top, is_on_top, is_top, is_visible, reached_is_visible, limit_of,
-  shows, shows_offsets, stores_offsets,
+  Placed, find_alike, finds_the_top, is_on_top, is_top, is_visible, kept_offset, reached_is_visible,
+  limit_of, shows, shows_offsets, stores_offsets,
 }
 import ./proofs/strokes {
   Stroke, Ending, position_of, spins_ahead_of, spins_of, spins_stay_put, stays_put, strokes_of,
@@ -462,6 +462,36 @@ pub fn offsets_shown(edit ui: Ui<Int>, turn: Turn) -> Outcome {
   }
 
   run(edit ui, turn.events, turn.calls)
+}
+
+// No region is shown with a row cut off at its top, unless it's at its limit. And a step never
+// holds one back by a whole row, or from its end, or at all on an axis that has none.
+pub fn whole_rows(edit ui: Ui<Int>, turn: Turn) -> Outcome {
+  claim every index, it in controls_of(turn.calls) {
+    if it.inside is some(inside) {
+      area = ui.shown.areas[index]
+      limit_x = limit_of(it.rect.width, inside.content.width)
+      limit_y = limit_of(it.rect.height, inside.content.height)
+      area.offset is some(shown)
+        and cuts_no_row(shown.x, limit_x, inside.step.width)
+        and cuts_no_row(shown.y, limit_y, inside.step.height)
+        and if area.owner is some(id) {
+          kept = kept_offset(it.rect, inside, result.turned.get(id))
+          keeps_up(shown.x, kept.x, limit_x, inside.step.width)
+            and keeps_up(shown.y, kept.y, limit_y, inside.step.height)
+        }
+    }
+  }
+
+  run(edit ui, turn.events, turn.calls)
+}
+
+spec fn cuts_no_row(shown: Int, limit: Int, step: Int) -> Bool {
+  step <= 1 or shown % step == 0 or shown == limit
+}
+
+spec fn keeps_up(shown: Int, kept: Int, limit: Int, step: Int) -> Bool {
+  if step <= 1 or kept == limit { shown == kept } else { kept - step < shown <= kept }
 }
 
 // When a press is acted on, earlier frames have played every wheel that arrived before it, and no
