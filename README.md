@@ -35,7 +35,7 @@ fn main() {
 
 demo/main.stet is a whole panel, with buttons, a slider and sections that can be reordered.
 
-A region scrolls and clips what's declared inside it:
+A region scrolls and clips what's declared inside it. With a step, it scrolls by whole rows:
 
 ```stet
 import local/widgets { Extent, Frame, Rect }
@@ -43,7 +43,7 @@ import local/widgets { Extent, Frame, Rect }
 pub fn declare_list(edit frame: Frame<Int>, names: [Text]) {
   viewport = Rect { x: 0, y: 0, width: 100, height: 30 }
   content = Extent { width: 100, height: 10 * names.size }
-  frame.region("list", viewport, content, (edit list, view) => {
+  frame.region("list", viewport, content, step: Extent { width: 1, height: 10 }, (edit list, view) => {
     for index, name in names {
       rect = Rect { x: 0, y: 10 * index, width: 80, height: 10 }
       row = list.control(name, rect)
@@ -63,15 +63,15 @@ pub fn declare_list(edit frame: Frame<Int>, names: [Text]) {
 | `ui.remembered(id)` | Reads state between frames. `Id.of(["toolbar", "add"])` makes an identity. |
 | `frame.control(name, rect, layer = 0)` | Declares a control, and returns its Interaction: `is_hovered`, `is_held`, `was_pressed`, `was_released`, `was_clicked`, `was_canceled` and `drag`. |
 | `frame.scope(name, declare)` | Nests names, and passes on what `declare` returns or fails with. Name a list's rows by their keys, and not by their positions. |
-| `frame.region(name, viewport, content, layer = 0, jump_to = none, declare)` | Declares a region, which is both a control and a scope, and passes on what `declare` returns or fails with. `declare` also gets a View: `interaction`, `offset`, and in window coordinates the content's `corner` and the viewport's `visible` part. |
+| `frame.region(name, viewport, content, layer = 0, jump_to = none, step = 1 by 1, declare)` | Declares a region, which is both a control and a scope, and passes on what `declare` returns or fails with. `declare` also gets a View: `interaction`, the `offset` that it's shown at, and in window coordinates the content's `corner` and the viewport's `visible` part. |
 | `frame.remember(name, initial)` | Returns the state under that name, to read or change in place. |
 | `frame.id(name)`, `frame.pointer()` | The identity that a name has here, and where the pointer is in this frame. |
 | `frame.request_frame()` | Asks for another frame, for an animation or a change that no input caused. |
 
 The events are `:move(point)`, `:press(point)`, `:release(point)`, `:leave` (the pointer left the
 window), `:cancel` (the window lost the focus) and `:wheel(Distance { x, y })`. There's one pointer,
-with one button. Coordinates are whole numbers, and those of a point, a distance, a viewport and a
-content's size fit in 32 bits.
+with one button. Coordinates are whole numbers, and those of a point, a distance, a viewport, a
+content's size and a step fit in 32 bits.
 
 ## How it behaves
 - **Overlaps** are resolved by the previous frame's rectangles: the highest layer wins, and then the
@@ -92,6 +92,10 @@ content's size fit in 32 bits.
 - **An offset** starts at (0, 0), and each declaration brings it between 0 and the content's size
   minus the viewport's. `jump_to` sets it at once, over that frame's wheel. It's kept and retired as
   state is, apart from your own. A region that repeats a control's identity stays at (0, 0).
+- **A step** is an Extent, such as a column's width and a row's height, where 1 or less means none
+  on that axis. The region is shown at the multiple at or below its offset, or at its limit once the
+  offset gets there, so the last row can be seen whole. The View, hovers and presses go by what's
+  shown. The offset itself isn't rounded, even by a jump, so a trackpad's small wheels add up.
 - **The wheel** goes to the innermost region that is, or encloses, the control on top where it
   happened, by the previous frame's layout. Positive distances increase the offset. On each axis,
   what a region can't use passes outward, and `unused_wheel` totals what none used. Wheels are
@@ -125,8 +129,12 @@ spelled out in proofs/strokes.stet, and which control is on top in proofs/overla
 - **Clipping.** No part of a control that a region hides is hovered or pressed, by the previous
   frame's layout. The offset, the corner and the points of the visible part that a region is told
   are the ones that its layout goes by.
-- **Offsets.** A frame shows each region at the offset that it jumps to, or else where the wheels
-  left the stored one, brought within its limits. A duplicate is at (0, 0).
+- **Offsets.** A frame stores for each region the offset that it jumps to, or else where the wheels
+  left the stored one, brought within its limits. On an axis with no step, it's shown just there. A
+  duplicate is shown at (0, 0).
+- **Steps.** On an axis with a step, a region is only shown at a multiple of it, or at its limit.
+  It's shown at the limit if its offset is there, and otherwise at the multiple at or below the
+  offset, which stays exact.
 - **Wheels.** Each is played once, in order with presses, releases and cancels, however the events
   are split among frames. When a press is acted on, earlier frames have played every wheel before
   it, and none after it. On each axis, what a frame's wheels move the stored offsets by, plus what
@@ -165,7 +173,7 @@ spelled out in proofs/strokes.stet, and which control is on top in proofs/overla
   2^32 wheels in one frame, or 2^62 presses.
 
 These are only tested, mostly by random sessions against a plain model, which have nested scopes,
-regions, wheels, any layers and two dimensions (tests/model.tests):
+regions, steps, wheels, any layers and two dimensions (tests/model.tests):
 - The clicks of a whole burst while the layout changes or scrolls. Each of its presses is proved by
   itself.
 - Which regions a wheel moves, how far and in what order, and that their offsets are still stored.
