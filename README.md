@@ -43,7 +43,8 @@ import local/widgets { Extent, Frame, Rect }
 pub fn declare_list(edit frame: Frame<Int>, names: [Text]) {
   viewport = Rect { x: 0, y: 0, width: 100, height: 30 }
   content = Extent { width: 100, height: 10 * names.size }
-  frame.region("list", viewport, content, step: Extent { width: 1, height: 10 }, (edit list, view) => {
+  row_step = Extent { width: 1, height: 10 }
+  frame.region("list", viewport, content, step: row_step, (edit list, view) => {
     for index, name in names {
       rect = Rect { x: 0, y: 10 * index, width: 80, height: 10 }
       row = list.control(name, rect)
