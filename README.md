@@ -118,7 +118,8 @@ with 100 wheels, took 5 ms.
 ## What's proved
 The rules about whole frames are in proved.stet. They're proved for a `Ui<Int>`, any events, and any
 calls in scopes and regions of any depth, which may return or fail. What a list of events means is
-spelled out in proofs/strokes.stet, and which control is on top in proofs/overlaps.stet.
+spelled out in proofs/strokes.stet, and which control is on top in proofs/overlaps.stet. The rules
+are about frames that finish, and "Panics" below says what could stop one.
 
 - **Holds.** In a frame, at most one control is held, pressed, released, clicked or dragged, and at
   most one is hovered. A hold begins only with a press on its control, and never passes to another
@@ -128,21 +129,22 @@ spelled out in proofs/strokes.stet, and which control is on top in proofs/overla
   rectangles, layers and regions. It is hovered whenever the button is up or it holds the pointer. A
   rectangle has just the points from its left and top edges up to, and not on, the others.
 - **Clipping.** No part of a control that a region hides is hovered or pressed, by the previous
-  frame's layout. The offset, the corner and the points of the visible part that a region is told
-  are the ones that its layout goes by.
-- **Offsets.** A frame stores for each region the offset that it jumps to, or else where the wheels
-  left the stored one, brought within its limits. On an axis with no step, it's shown just there. A
+  frame's layout. A View's `offset`, `corner` and `visible` match that layout.
+- **Offsets.** A region's offset is where it jumps to, or else where the last frame and any wheels
+  left it, brought within its limits. On an axis with no step, it's shown at exactly that offset. A
   duplicate is shown at (0, 0).
-- **Steps.** On an axis with a step, a region is only shown at a multiple of it, or at its limit.
-  It's shown at the limit if its offset is there, and otherwise at the multiple at or below the
-  offset, which stays exact.
-- **Wheels.** Each is played once, in order with presses, releases and cancels, however the events
-  are split among frames. When a press is acted on, earlier frames have played every wheel before
-  it, and none after it. On each axis, what a frame's wheels move the stored offsets by, plus what
-  it reports unused, is the distance that they brought. Which region they move is only tested.
+- **Steps.** On an axis with a step, a region is shown at its limit if its offset is there, and
+  otherwise at the multiple at or below its offset. The offset itself is never rounded.
+- **Wheels.** Each is acted on once, in order with presses, releases and cancels, however the events
+  are split among frames. So a press comes after every earlier wheel, and before any later one. On
+  each axis, what the wheels move offsets by, plus `unused_wheel`, is the distance that came in.
+  That's counted before the frame declares its regions, so a step, a jump or smaller content can
+  make a View move by a different amount. That a wheel moves the right regions by the right
+  amounts, or moves any at all, is only tested.
 - **The pointer.** In the frame of a press, a release or a cancel, `frame.pointer()` is where that
   happened, and in a frame of wheels it's where the last one did. While a press or a wheel waits, it
   stays where it was, and otherwise it's at the newest position. The hover goes by that position.
+  That `frame.pointer()` stays the same all through a frame, even in a region, is only tested.
 - **One click.** A press on a control that stays declared makes one click, on that control alone, if
   it's released over it, and otherwise none. That holds for a quick click or a slow one, behind any
   other input, and however the layout changes. A release that has arrived by the frame of its press
@@ -152,15 +154,15 @@ spelled out in proofs/strokes.stet, and which control is on top in proofs/overla
   order. While each frame makes the same calls, and there are either no regions or no wheels, the
   clicks are exactly those that the events describe, in order, however they're split among frames.
   That includes input before the first frame.
-- **Drags.** However a drag's events are split among frames, and whatever input came before them,
-  each frame after its press puts it at the last point reported so far, up to its ending, though a
-  frame of wheels only takes it as far as those. Its steps add up to the way there. This is for a
-  control that stays declared.
+- **Drags.** For a control that stays declared, each frame after the press puts the drag at the last
+  point reported so far, up to its release or cancel. A frame of wheels only takes it to where the
+  last of those happened. Its steps add up to the way from its origin. That holds however the events
+  are split among frames, and whatever input came before them.
 - **Sleep.** If `needs_frame` is false, no frame was requested, all input has been acted on, and the
-  report's hover is right for the newest position and this frame's own controls. It's only true for
-  the reasons in NOTES.md, or a request. Once input stops, and the calls stay the same with no
-  request, it's false within three frames for each unfinished press, two for each waiting wheel, and
-  three more.
+  report's hover is right for the newest position and this frame's own controls. `needs_frame` is
+  only true after a request, or for the reasons in NOTES.md. Once input and requests stop, and the
+  calls stay the same, it's false within three frames for each unfinished press, two for each
+  waiting wheel, and three more.
 - **Identities.** An identity is the names of its scopes, outermost first, and then its own, whether
   a frame or `Id.of` made it.
 - **Duplicates.** A control or a scope is reported once for each time that a frame repeats it, and
@@ -168,17 +170,20 @@ spelled out in proofs/strokes.stet, and which control is on top in proofs/overla
 - **State.** After any session, an identity has the value that was last stored under it, until it
   has gone unused for more than `grace_frames` frames in a row, and then has none. Remembering a
   name returns what's stored under it, and changing that changes no other state.
-- No index or sum in the package goes out of range. The 32-bit ranges are checked at run time, where
-  you make or pass such a value, and so is that of `grace_frames`, which is from 0 to 2^56. Three
-  totals are checked on every call, and would only overflow with regions a hundred million deep,
-  2^32 wheels in one frame, or 2^62 presses.
+- **Panics.** No index or sum in the package goes out of range, apart from what's checked at run
+  time. A point, distance, viewport, content size or step outside 32 bits panics where you make or
+  pass it, and so does a `grace_frames` outside 0 to 2^56. It would also panic with regions a
+  hundred million deep, 2^32 wheels in one frame, or 2^62 presses. Last, it checks that a region is
+  open when it's closed, and still has its offset when a wheel reaches it. That those two checks
+  never fail is only tested.
 
-These are only tested, mostly by random sessions against a plain model, which have nested scopes,
-regions, steps, wheels, any layers and two dimensions (tests/model.tests):
+These are also only tested, mostly by comparing random sessions with a plain model
+(tests/model.tests). The sessions have nested scopes, regions, steps, wheels and any layers.
 - The clicks of a whole burst while the layout changes or scrolls. Each of its presses is proved by
   itself.
-- Which regions a wheel moves, how far and in what order, and that their offsets are still stored.
 - What becomes of an offset in frames that leave its region out, or declare it only as a duplicate.
-- The order of `duplicates`, what `scope` and `region` return or fail with, the default layers and
-  the texts of identities and duplicates.
+- The defaults of `layer`, `jump_to`, `step` and `grace_frames`. The proofs hold for any value that
+  you pass, and don't say which one you get by leaving it out.
+- The order of `duplicates`, what `scope` and `region` return or fail with, and the texts of
+  identities and duplicates.
 - A State other than Int. The examples use a Text, an optional and a type that can't be copied.
