@@ -42,6 +42,13 @@ fn play(frames: [List<Event>]) -> List<Shown> {
   frames.map(events => show(edit ui, events))
 }
 
+// The pointer is over the list, and a frame has jumped to this offset.
+fn jumped_to(y: Int) -> Ui<Int> {
+  var ui = started()
+  _ = show(edit ui, [:move(point(5, 5))], jump(0, y))
+  ui
+}
+
 // The offsets of frames that have no input, and declare these lists in turn.
 fn offsets_of(lists: [Rows]) -> List<Offset> {
   var ui = started()
@@ -151,6 +158,17 @@ test "a jump replaces any part of a row with its own" {
   _ = show(edit ui, [:move(point(5, 5)), wheel(0, 9)])
   expect show(edit ui, [], jump(0, to)).view.offset == offset(0, 20)
   expect show(edit ui, [wheel(0, 1)]).view.offset == offset(0, expected)
+}
+
+test "wheels go on from where a jump was shown" {
+  var ui = jumped_to(29)
+  expect show(edit ui, [wheel(0, 1)]).view.offset == offset(0, 20)
+  expect show(edit ui, [wheel(0, 39)]).view.offset == offset(0, 60)
+}
+
+test "a changed declaration goes on from where a jump was shown" {
+  expect offsets_of([jump(0, 29), Rows { content: extent(100, 60) }, Rows { step: extent(1, 1) }])
+    == [20, 20, 20].map(y => offset(0, y))
 }
 
 test "dropping the step shows the offset that was kept" {
