@@ -494,6 +494,22 @@ spec fn keeps_up(shown: Int, kept: Int, limit: Int, step: Int) -> Bool {
   if step <= 1 or kept == limit { shown == kept } else { kept - step < shown <= kept }
 }
 
+// A region that jumps keeps just the offset that it's shown at. So no later frame can tell that
+// jump from any other that was shown there.
+pub fn nothing_left_behind(edit ui: Ui<Int>, turn: Turn) -> Outcome {
+  claim every index, it in controls_of(turn.calls) {
+    area = ui.shown.areas[index]
+    if it.inside?.jump_to is not none and area.owner is some(id) {
+      area.offset is some(shown)
+        and ui.scrolls.get(id) is some(kept)
+        and kept.x.offset == shown.x
+        and kept.y.offset == shown.y
+    }
+  }
+
+  run(edit ui, turn.events, turn.calls)
+}
+
 // When a press is acted on, earlier frames have played every wheel that arrived before it, and no
 // frame has played a later one. `early` and `late` are all the events on either side of that press.
 pub fn press_among_wheels(

@@ -1,0 +1,42 @@
+// The harms that a step must never do, for a region of any sizes, tested without the model.
+import widgets { Event, Offset, Report, Ui, View }
+import ./helpers { extent, offset, point, rect, wheel }
+
+type Short = Int where -2 <= it <= 14
+type Long = Int where -2 <= it <= 40
+type Small = Int where -40 <= it <= 40
+
+// One axis of a declaration.
+data Sizes { viewport: Short, content: Long, step: Short }
+data Declared { x: Sizes, y: Sizes }
+
+// Runs a frame with the pointer on the viewport's corner.
+fn show(
+  edit ui: Ui<Int>,
+  events: [Event],
+  it: Declared,
+  jump_to: Offset? = none,
+) -> (View, Report) {
+  viewport = rect(0, 0, it.x.viewport, it.y.viewport)
+  content = extent(it.x.content, it.y.content)
+  step = extent(it.x.step, it.y.step)
+  var seen: View? = none
+  report = ui.frame([Event.move(point(0, 0))] + events, (edit frame) => {
+    seen = frame.region("list", viewport, content, 0, jump_to, step, (edit _, view) => view)
+  })
+
+  (seen else panic("a frame calls its closure"), report)
+}
+
+// A frame makes the declaration of the one before, unless it has its own.
+data Turn { wheel: (Small, Small), declared: Declared?, jump_to: (Small, Small)? }
+
+test "a jump is just like one to where it was shown" (first: Declared, turns: List<Turn>) {
+  var ui = Ui<Int>.new(), twin = Ui<Int>.new(), declared = first
+  for turn in turns {
+    declared = turn.declared else declared
+    events = [wheel(turn.wheel.0, turn.wheel.1)]
+    (view, report) = show(edit ui, events, declared, turn.jump_to.map(((x, y)) => offset(x, y)))
+    expect show(edit twin, events, declared, turn.jump_to.map(_ => view.offset)) == (view, report)
+  }
+}
