@@ -1,14 +1,7 @@
 # Notes
 
 ## Open questions about the spec
-1. **Is wheel distance that doesn't make a whole step kept?** The ticket's cases only have whole
-   rows. Today the offset keeps it and only what's shown is rounded, so ten wheels of 1 move a row
-   of 10. Dropping it would break rules 11 and 12, and passing it outward would leave a trackpad
-   unable to move the list. So rule 12 counts the offset that's kept, which may be ahead of the one
-   that the caller gets, by less than a step.
-2. **Does a jump, or a changed declaration, keep its part of a step too?** Today it does, since the
-   ticket only rounds what's shown. With rows of 10, a jump to 29 is shown at 20, and then a wheel
-   of 1 shows 30, or dropping the step shows 29. The alternative is to keep 20.
+None.
 
 ## Rules that must always hold
 1. At most one control holds the pointer, and only a press on that control gives it the hold.
@@ -33,6 +26,7 @@
     that a region has moved by, and doesn't show yet.
 13. A region with a step is only ever shown at a multiple of it, or at its limit.
 14. On an axis with no step, a region is shown at exactly its offset.
+15. After a jump, a region behaves just as if it had jumped to where it was shown.
 
 ## Other rules
 - A rectangle includes its left and top edges, and not the others. One whose width or height is zero

@@ -447,7 +447,8 @@ pub fn no_distance_lost(edit ui: Ui<Int>, turn: Turn) -> Outcome {
 }
 
 // A frame shows each region at the stop for where its own wheels left it, or where it jumps to, and
-// never beyond its limits. The next frame's wheels go on from that offset, which isn't rounded.
+// never beyond its limits. The next frame's wheels go on from that offset, which only a jump
+// rounds.
 pub fn offsets_shown(edit ui: Ui<Int>, turn: Turn) -> Outcome {
   spec controls = controls_of(turn.calls)
   claim shows_offsets(ui.shown, controls, result.turned)

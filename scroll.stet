@@ -13,8 +13,8 @@ pub data Axis { offset: Length = 0, limit: Length = 0 } where offset <= limit
 // The limits are those of the region's latest declaration.
 pub data Scroll { x: Axis = Axis {}, y: Axis = Axis {} }
 
-// The point of the content that's shown at the viewport's corner. The offset itself is never
-// rounded, so that wheels of less than a step add up.
+// The point of the content that's shown at the viewport's corner. This leaves the offset as it is,
+// so that wheels of less than a step add up.
 pub fn Scroll.shown(self, step: Extent) -> Point {
   Point { x: @x.shown(step.width), y: @y.shown(step.height) }
 }
@@ -26,21 +26,34 @@ fn Axis.shown(self, step: Coordinate) -> Length {
   if step <= 1 or @offset == @limit { @offset } else { @offset - @offset % step }
 }
 
-// Brings the offset, or the one to jump to, within a new declaration's limits.
-pub fn Scroll.fitted(self, viewport: Viewport, content: Extent, jump_to: Offset?) -> Scroll {
+// Brings the offset within a new declaration's limits, or replaces it by the stop for a jump.
+pub fn Scroll.fitted(
+  self,
+  viewport: Viewport,
+  content: Extent,
+  jump_to: Offset?,
+  step: Extent,
+) -> Scroll {
   // The next wheels stop at these, so they can't move what this declaration would take back.
   claim result.x.limit == limit_of(viewport.width, content.width)
   claim result.y.limit == limit_of(viewport.height, content.height)
 
   Scroll {
-    x: fit(jump_to?.x else @x.offset, viewport.width, content.width),
-    y: fit(jump_to?.y else @y.offset, viewport.height, content.height),
+    x: @x.fitted(viewport.width, content.width, jump_to?.x, step.width),
+    y: @y.fitted(viewport.height, content.height, jump_to?.y, step.height),
   }
 }
 
-fn fit(wanted: Int, viewport: Coordinate, content: Coordinate) -> Axis {
+fn Axis.fitted(
+  self,
+  viewport: Coordinate,
+  content: Coordinate,
+  jump_to: Int?,
+  step: Coordinate,
+) -> Axis {
   limit = max(content - max(viewport, 0), 0)
-  Axis { offset: wanted.clamp(0, limit), limit }
+  wanted = Axis { offset: (jump_to else @offset).clamp(0, limit), limit }
+  if jump_to is none { wanted } else { Axis { offset: wanted.shown(step), limit } }
 }
 
 // Applies the wheels one by one, all by the same layout, and returns what no region used.

@@ -222,7 +222,8 @@ pub fn Frame.control(edit self, name: Str, rect: Rect, layer: Int = 0) -> ignora
 // already has a control with the same identity, this one is reported and stays at (0, 0).
 //
 // On an axis whose `step` is more than 1, such as a row's height, it's shown at the multiple at or
-// below its offset, or else at its limit. The rest is kept, so small wheels add up to a whole step.
+// below its offset, or else at its limit. A wheel's part of a step is kept, so small ones add up,
+// but a jump's isn't.
 pub inline fn Frame.region<State: Owned, R: Owned, E>(
   edit self,
   name: Str,
@@ -259,7 +260,7 @@ fn Frame.open_region(
     Point { x: 0, y: 0 }
   } else {
     edit scroll = @scrolls.remember(id, Scroll {})
-    scroll = scroll.fitted(viewport, content, jump_to)
+    scroll = scroll.fitted(viewport, content, jump_to, step)
     scroll.shown(step)
   }
 

@@ -184,14 +184,21 @@ pub spec fn has_offset(area: Area, declared: Inside?, stored: Memory<Scroll>) ->
       == stop_of(kept.y, limit_of(area.rect.height, inside.content.height), inside.step.height)
 }
 
-// The offset that a region jumps to, or else the stored one, brought within its limits.
+// The offset that a region has once it's declared.
 pub spec fn kept_offset(viewport: Rect, inside: Inside, stored: Scroll?) -> Offset {
-  wanted_x = inside.jump_to?.x else stored?.x.offset else 0
-  wanted_y = inside.jump_to?.y else stored?.y.offset else 0
+  limit_x = limit_of(viewport.width, inside.content.width)
+  limit_y = limit_of(viewport.height, inside.content.height)
   Offset {
-    x: min(max(wanted_x, 0), limit_of(viewport.width, inside.content.width)),
-    y: min(max(wanted_y, 0), limit_of(viewport.height, inside.content.height)),
+    x: kept_on_axis(stored?.x.offset else 0, inside.jump_to?.x, limit_x, inside.step.width),
+    y: kept_on_axis(stored?.y.offset else 0, inside.jump_to?.y, limit_y, inside.step.height),
   }
+}
+
+// A jump is brought within the limits and then to a stop. A stored offset is only brought within
+// them.
+spec fn kept_on_axis(stored: Int, jump_to: Int?, limit: Int, step: Int) -> Int {
+  wanted = jump_to else return min(max(stored, 0), limit)
+  stop_of(min(max(wanted, 0), limit), limit, step)
 }
 
 // Where an offset is shown: at the multiple of the step below it, unless it's the limit.
@@ -201,7 +208,7 @@ pub spec fn stop_of(offset: Int, limit: Int, step: Int) -> Int {
   if step > 1 and offset != limit { offset / step * step } else { offset }
 }
 
-// Each region that isn't a duplicate has stored its exact offset, whatever its step.
+// Each region that isn't a duplicate has stored that offset, with any part of a step that it has.
 pub spec fn stores_offsets(
   layout: Layout,
   controls: [Placed],

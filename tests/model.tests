@@ -79,12 +79,12 @@ fn Listing.add_region(edit self, around: Surroundings, region: Region) {
     )
 
     kept = bounded(region.jump() else @offsets.get(own.id) else offset(0, 0), limit)
-    @offsets[own.id] = kept
     scrolled = offset(
       stop_for(kept.x, limit.x, region.grid.width),
       stop_for(kept.y, limit.y, region.grid.height),
     )
 
+    @offsets[own.id] = if region.jump_to is none { kept } else { scrolled }
     own.regions.insert(0, Scroller { id: own.id, limit })
   }
 

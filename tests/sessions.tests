@@ -86,6 +86,7 @@ type Change =
   | enclose(Widget)
   | toggle_counts
   | set_grid(Grid)
+  | set_jump(Spin?)
 
 pub type Step = send(Input) | send_two(Input, Input) | change(Change) | frame | two_frames
 
@@ -143,6 +144,7 @@ fn changed(calls: [Call], change: Change) -> List<Call> {
     :enclose(widget) => [region(widget, calls)]
     :toggle_counts => toggle_counts(calls)
     :set_grid(grid) => with_grid(calls, grid)
+    :set_jump(jump_to) => with_jump(calls, jump_to)
   }
 }
 
@@ -161,6 +163,14 @@ fn with_grid(calls: [Call], grid: Grid) -> List<Call> {
   calls.map(call => match call {
     :scope(it) => Call.scope(Scope { ..it, calls: with_grid(it.calls, grid) })
     :region(it) => :region(Region { ..it, grid, calls: with_grid(it.calls, grid) })
+    else => call
+  })
+}
+
+fn with_jump(calls: [Call], jump_to: Spin?) -> List<Call> {
+  calls.map(call => match call {
+    :scope(it) => Call.scope(Scope { ..it, calls: with_jump(it.calls, jump_to) })
+    :region(it) => :region(Region { ..it, jump_to, calls: with_jump(it.calls, jump_to) })
     else => call
   })
 }

@@ -152,12 +152,11 @@ test "a list that's shown at 0 uses up its part of a row before it reports any d
   expect frames.map(it => it.report.unused_wheel.y) == [0, -3]
 }
 
-test "a jump replaces any part of a row with its own" {
-  (to, expected) = each((20, 20), (29, 30))
+test "a jump drops any part of a row, both a wheel's and its own" {
   var ui = started()
   _ = show(edit ui, [:move(point(5, 5)), wheel(0, 9)])
-  expect show(edit ui, [], jump(0, to)).view.offset == offset(0, 20)
-  expect show(edit ui, [wheel(0, 1)]).view.offset == offset(0, expected)
+  expect show(edit ui, [], jump(0, each(20, 29))).view.offset == offset(0, 20)
+  expect show(edit ui, [wheel(0, 1)]).view.offset == offset(0, 20)
 }
 
 test "wheels go on from where a jump was shown" {
@@ -172,7 +171,9 @@ test "a changed declaration goes on from where a jump was shown" {
 }
 
 test "dropping the step shows the offset that was kept" {
-  expect offsets_of([jump(0, 29), Rows { step: extent(0, 0) }]) == [offset(0, 20), offset(0, 29)]
+  var ui = jumped_to(20)
+  expect show(edit ui, [wheel(0, 4)]).view.offset == offset(0, 20)
+  expect show(edit ui, [], Rows { step: extent(0, 0) }).view.offset == offset(0, 24)
 }
 
 test "the largest and the least steps work in the largest content" {
