@@ -146,6 +146,46 @@ test "wheels of less than a row add up, across idle frames, and none passes outw
   expect shown == [0, 0, 10, 10, 20, 10, 10, 0, 0]
 }
 
+// What frames show that have one wheel each.
+fn turn(edit ui: Ui<Int>, distances: [Int]) -> List<Shown> {
+  distances.map(y => show(edit ui, [wheel(0, y)]))
+}
+
+test "a brush of the trackpad doesn't give a click to another row" {
+  var ui = jumped_to(30)
+  brushed = show(edit ui, [wheel(0, -1), :press(point(5, 5)), :release(point(5, 5))])
+  pressed = show(edit ui, [])
+  clicked = show(edit ui, [])
+  expect [brushed, pressed, clicked].all(it => it.view.offset == offset(0, 30))
+  expect pressed.rows[3].was_pressed and clicked.rows[3].was_clicked
+}
+
+test "the nearest stop is shown, and the lower one in a tie" {
+  var ui = jumped_to(30)
+  frames = turn(edit ui, [-1, 1, -4, -1, 1, 9, 1])
+  expect frames.map(it => it.view.offset) == [30, 30, 30, 20, 30, 30, 40].map(y => offset(0, y))
+  expect frames.all(it => it.report.unused_wheel == offset(0, 0))
+}
+
+test "the limit is a stop like any other, however near the last multiple" {
+  var ui = jumped_to(999)
+  frames = turn(edit ui, [0, -2, -1, 5, -10])
+  expect frames.map(it => it.view.offset) == [65, 65, 60, 65, 50].map(y => offset(0, y))
+  expect frames.map(it => it.report.unused_wheel) == [0, 0, 0, 2, 0].map(y => offset(0, y))
+}
+
+test "the least wheels add up, even while the content grows" {
+  growth = each(0, 10)
+  var ui = jumped_to(0)
+  for count in 1..=10 {
+    shown = show(edit ui, [wheel(0, 1)], Rows { content: extent(100, 100 + growth * count) })
+    expect shown.view.offset == offset(0, if count <= 5 { 0 } else { 10 })
+  }
+
+  var afresh = jumped_to(0)
+  expect show(edit afresh, List.filled(10, wheel(0, 1))).view.offset == offset(0, 10)
+}
+
 test "a list that's shown at 0 uses up its part of a row before it reports any distance" {
   frames = play([[:move(point(5, 5)), wheel(0, 5)], [wheel(0, -8)]])
   expect frames.all(it => it.view.offset == offset(0, 0))
