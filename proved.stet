@@ -7,7 +7,7 @@ import ./proofs/frames {
 }
 import ./proofs/overlaps {
   Placed, find_alike, finds_the_top, is_on_top, is_top, is_visible, kept_offset, reached_is_visible,
-  limit_of, shows, shows_offsets, stores_offsets,
+  is_nearest, limit_of, shows, shows_offsets, stores_offsets,
 }
 import ./proofs/strokes {
   Stroke, Ending, position_of, spins_ahead_of, spins_of, spins_stay_put, stays_put, strokes_of,
@@ -493,6 +493,23 @@ spec fn cuts_no_row(shown: Int, limit: Int, step: Int) -> Bool {
 
 spec fn keeps_up(shown: Int, kept: Int, limit: Int, step: Int) -> Bool {
   if step <= 1 or kept == limit { shown == kept } else { kept - step < shown <= kept }
+}
+
+// No stop is nearer a region's offset than the one that it's shown at, and no lower one is as near.
+pub fn nearest_stop(edit ui: Ui<Int>, turn: Turn) -> Outcome {
+  claim every index, it in controls_of(turn.calls) {
+    area = ui.shown.areas[index]
+    if it.inside is some(inside) and area.owner is some(id) {
+      limit_x = limit_of(it.rect.width, inside.content.width)
+      limit_y = limit_of(it.rect.height, inside.content.height)
+      area.offset is some(shown)
+        and ui.scrolls.get(id) is some(kept)
+        and is_nearest(shown.x, kept.x.offset, limit_x, inside.step.width)
+        and is_nearest(shown.y, kept.y.offset, limit_y, inside.step.height)
+    }
+  }
+
+  run(edit ui, turn.events, turn.calls)
 }
 
 // A region that jumps keeps just the offset that it's shown at. So no later frame can tell that

@@ -201,6 +201,21 @@ spec fn kept_on_axis(stored: Int, jump_to: Int?, limit: Int, step: Int) -> Int {
   stop_of(min(max(wanted, 0), limit), limit, step)
 }
 
+// A place where a region may be shown. With no step, that's any within its limits.
+pub spec fn is_stop(place: Int, limit: Int, step: Int) -> Bool {
+  0 <= place <= limit and (step <= 1 or place % step == 0 or place == limit)
+}
+
+// It's a stop, and every other is further from the offset, or as far and higher.
+pub spec fn is_nearest(shown: Int, offset: Int, limit: Int, step: Int) -> Bool {
+  is_stop(shown, limit, step) and every other: Int {
+    if is_stop(other, limit, step) {
+      (shown - offset).abs() < (other - offset).abs()
+        or ((shown - offset).abs() == (other - offset).abs() and shown <= other)
+    }
+  }
+}
+
 // Where an offset is shown: at the multiple of the step below it, unless it's the limit.
 pub spec fn stop_of(offset: Int, limit: Int, step: Int) -> Int {
   opaque

@@ -40,3 +40,33 @@ test "a jump is just like one to where it was shown" (first: Declared, turns: Li
     expect show(edit twin, events, declared, turn.jump_to.map(_ => view.offset)) == (view, report)
   }
 }
+
+// Turns the least wheel until the region moves. Returns how far it turned, and what's then shown.
+fn turn_until_moved(
+  edit ui: Ui<Int>,
+  it: Declared,
+  from: Offset,
+  x: Int,
+  y: Int,
+) -> (Int, Offset)? {
+  for distance in 1..=40 {
+    shown = show(edit ui, [wheel(x, y)], it).0.offset
+    if shown != from { return (distance, shown) }
+  }
+
+  none
+}
+
+test "it takes half the way to the next stop to move a region, either way" (
+  it: Declared,
+  start: (Long, Long),
+) {
+  (x, y) = each((1, 0), (0, 1))
+  var ui = Ui<Int>.new()
+  low = show(edit ui, [], it, offset(start.0, start.1)).0.offset
+  (forward, high) = turn_until_moved(edit ui, it, low, x, y) else return
+  _ = show(edit ui, [], it, high)
+  gap = high.x - low.x + high.y - low.y
+  expect forward == gap / 2 + 1
+  expect turn_until_moved(edit ui, it, high, -x, -y) == (gap - gap / 2, low)
+}
