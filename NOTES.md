@@ -22,9 +22,10 @@ None.
 11. A press lands on a layout that shows every earlier wheel and no later one, however events are
     split among frames.
 12. Offsets stay within their limits, and wheel distance is never lost or doubled: what it moved
-    regions by, plus what's reported unused, equals what came in. That includes any part of a step
-    that a region has moved by, and doesn't show yet.
-13. A region with a step is only ever shown at a multiple of it, or at its limit.
+    regions by, plus what's reported unused, equals what came in. That's counted by the offsets, which
+    may be up to half a step either side of what's shown.
+13. A region with a step is only ever shown at a stop, which is a multiple of the step or its limit.
+    It's the stop nearest its offset, and the lower one in a tie.
 14. On an axis with no step, a region is shown at exactly its offset.
 15. After a jump, a region behaves just as if it had jumped to where it was shown.
 
@@ -56,10 +57,8 @@ None.
 - A region that repeats a control's identity ignores a jump, and keeps its stored offset in use,
   unchanged. It still clips and ranks its contents, and those that repeat nothing respond. One that
   only repeats a scope is reported, and scrolls.
-- A region with a step is always shown at the multiple below, whichever way it's scrolling. So from
-  a whole row, the least wheel backward shows the row before, while forward takes a whole step.
-- A region that's shown at 0 may still keep part of a step. A wheel backward uses that up before any
-  distance passes outward.
+- A region that's shown at 0 or at its limit may still be part of a step short of it. A wheel that
+  way uses that up before any distance passes outward.
 - A viewport that's wholly hidden has a visible part whose width or height is 0.
 - Another frame is needed while input is queued, and after a press, a release, a cancel, a wheel, a
   drag that moved, a lost hold, a change of hover or a layout that would change the hover.

@@ -466,7 +466,7 @@ pub fn offsets_shown(edit ui: Ui<Int>, turn: Turn) -> Outcome {
 }
 
 // No region is shown with a row cut off at its top, unless it's at its limit. And a step never
-// holds one back by a whole row, or from its end, or at all on an axis that has none.
+// puts one out by more than half a row, or at all at either end or on an axis that has none.
 pub fn whole_rows(edit ui: Ui<Int>, turn: Turn) -> Outcome {
   claim every index, it in controls_of(turn.calls) {
     if it.inside is some(inside) {
@@ -492,7 +492,11 @@ spec fn cuts_no_row(shown: Int, limit: Int, step: Int) -> Bool {
 }
 
 spec fn keeps_up(shown: Int, kept: Int, limit: Int, step: Int) -> Bool {
-  if step <= 1 or kept == limit { shown == kept } else { kept - step < shown <= kept }
+  if step <= 1 or kept == 0 or kept == limit {
+    shown == kept
+  } else {
+    2 * (shown - kept).abs() <= step
+  }
 }
 
 // No stop is nearer a region's offset than the one that it's shown at, and no lower one is as near.

@@ -4,7 +4,7 @@ import ./geometry { Coordinate, Distance, Extent, Offset, Point, Viewport }
 import ./input { Wheel }
 import ./layout { Layout }
 import ./memory { Memory }
-import ./proofs/overlaps { limit_of, stop_of }
+import ./proofs/overlaps { limit_of, stop_below_of, stop_of }
 
 type Length = Int where 0 <= it <= 0x7fff_ffff
 
@@ -19,9 +19,20 @@ pub fn Scroll.shown(self, step: Extent) -> Point {
   Point { x: @x.shown(step.width), y: @y.shown(step.height) }
 }
 
-// The limit needn't be a multiple, or the last row might never be seen whole.
+// The nearest stop, so that a brush of the wheel moves a region neither way. A tie goes to the
+// lower.
 fn Axis.shown(self, step: Coordinate) -> Length {
   claim result == stop_of(@offset, @limit, step)
+
+  if step <= 1 { return @offset }
+  below = @stop_below(step)
+  above = min(below + step, @limit)
+  if above - @offset < @offset - below { above } else { below }
+}
+
+// The stop at or below the offset. The limit is one too, or the last row might never be seen whole.
+fn Axis.stop_below(self, step: Coordinate) -> Length {
+  claim result == stop_below_of(@offset, @limit, step)
 
   if step <= 1 or @offset == @limit { @offset } else { @offset - @offset % step }
 }
@@ -53,7 +64,7 @@ fn Axis.fitted(
 ) -> Axis {
   limit = max(content - max(viewport, 0), 0)
   wanted = Axis { offset: (jump_to else @offset).clamp(0, limit), limit }
-  if jump_to is none { wanted } else { Axis { offset: wanted.shown(step), limit } }
+  if jump_to is none { wanted } else { Axis { offset: wanted.stop_below(step), limit } }
 }
 
 // Applies the wheels one by one, all by the same layout, and returns what no region used.

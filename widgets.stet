@@ -221,9 +221,9 @@ pub fn Frame.control(edit self, name: Str, rect: Rect, layer: Int = 0) -> ignora
 // Its offset is kept from frame to frame, as state is, unless `jump_to` replaces it. If this frame
 // already has a control with the same identity, this one is reported and stays at (0, 0).
 //
-// On an axis whose `step` is more than 1, such as a row's height, it's shown at the multiple at or
-// below its offset, or else at its limit. A wheel's part of a step is kept, so small ones add up,
-// but a jump's isn't.
+// On an axis whose `step` is more than 1, such as a row's height, it's shown at the stop nearest
+// its offset: a multiple of the step, or its limit. A wheel's part of a step is kept, so small ones
+// add up. A jump goes to the stop at or below it, and keeps nothing more.
 pub inline fn Frame.region<State: Owned, R: Owned, E>(
   edit self,
   name: Str,

@@ -198,7 +198,7 @@ pub spec fn kept_offset(viewport: Rect, inside: Inside, stored: Scroll?) -> Offs
 // them.
 spec fn kept_on_axis(stored: Int, jump_to: Int?, limit: Int, step: Int) -> Int {
   wanted = jump_to else return min(max(stored, 0), limit)
-  stop_of(min(max(wanted, 0), limit), limit, step)
+  stop_below_of(min(max(wanted, 0), limit), limit, step)
 }
 
 // A place where a region may be shown. With no step, that's any within its limits.
@@ -216,9 +216,25 @@ pub spec fn is_nearest(shown: Int, offset: Int, limit: Int, step: Int) -> Bool {
   }
 }
 
-// Where an offset is shown: at the multiple of the step below it, unless it's the limit.
+// Where an offset is shown: at the next stop once it's past halfway there, and else at the one
+// below.
 pub spec fn stop_of(offset: Int, limit: Int, step: Int) -> Int {
   opaque
+
+  claim if 0 <= offset <= limit { is_nearest(result, offset, limit, step) }
+  claim if 0 <= offset <= limit { 2 * (result - offset).abs() <= max(step, 0) }
+  claim if is_stop(offset, limit, step) { result == offset }
+
+  below = stop_below_of(offset, limit, step)
+  above = min(below + step, limit)
+  if step > 1 and 2 * offset > below + above { above } else { below }
+}
+
+// Where a jump goes: to the multiple of the step at or below it, unless it's the limit.
+pub spec fn stop_below_of(offset: Int, limit: Int, step: Int) -> Int {
+  opaque
+
+  claim if 0 <= offset <= limit { is_stop(result, limit, step) }
 
   if step > 1 and offset != limit { offset / step * step } else { offset }
 }

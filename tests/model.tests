@@ -78,13 +78,15 @@ fn Listing.add_region(edit self, around: Surroundings, region: Region) {
       max(0, max(0, region.content.height) - max(0, viewport.height)),
     )
 
-    kept = bounded(region.jump() else @offsets.get(own.id) else offset(0, 0), limit)
-    scrolled = offset(
-      stop_for(kept.x, limit.x, region.grid.width),
-      stop_for(kept.y, limit.y, region.grid.height),
-    )
+    stops_x = stops_of(limit.x, region.grid.width)
+    stops_y = stops_of(limit.y, region.grid.height)
+    var kept = bounded(region.jump() else @offsets.get(own.id) else offset(0, 0), limit)
+    if region.jump_to is not none {
+      kept = offset(at_or_below(kept.x, stops_x), at_or_below(kept.y, stops_y))
+    }
 
-    @offsets[own.id] = if region.jump_to is none { kept } else { scrolled }
+    @offsets[own.id] = kept
+    scrolled = offset(nearest(kept.x, stops_x), nearest(kept.y, stops_y))
     own.regions.insert(0, Scroller { id: own.id, limit })
   }
 
@@ -108,11 +110,17 @@ fn bounded(wanted: Offset, limit: Offset) -> Offset {
   offset(min(max(wanted.x, 0), limit.x), min(max(wanted.y, 0), limit.y))
 }
 
-// Goes back to the nearest place where a region may be shown.
-fn stop_for(kept: Int, limit: Int, step: Int) -> Int {
-  var stop = kept
-  while step > 1 and stop != limit and stop % step != 0 { stop -= 1 }
-  stop
+// All the places where a region may be shown, lowest first.
+fn stops_of(limit: Int, step: Int) -> List<Int> {
+  List.filled_by(limit + 1, it => it).filter(it => step <= 1 or it % step == 0 or it == limit)
+}
+
+fn at_or_below(wanted: Int, stops: [Int]) -> Int {
+  stops.last_where(stop => stop <= wanted) else panic("0 is a stop")
+}
+
+fn nearest(kept: Int, stops: [Int]) -> Int {
+  stops.min_by(stop => ((stop - kept).abs(), stop)) else panic("0 is a stop")
 }
 
 fn overlap(a: Rect, b: Rect) -> Rect {

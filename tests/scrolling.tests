@@ -40,7 +40,9 @@ test "a press lands on the row that the wheels before it scrolled to" (arrivals:
     if arrival.input is :leave { pointer = none }
     if pointer is some(y) and y < 10 {
       if arrival.input is :wheel(_, distance) { scrolled = (scrolled + distance).clamp(0, 40) }
-      top_row = if scrolled == 40 { 40 } else { scrolled / step * step }
+
+      // With a step of 7, the last two stops are 35 and the limit.
+      top_row = if step == 7 and scrolled >= 38 { 40 } else { (scrolled + step / 2) / step * step }
       if arrival.input is :press(_) { expected.push(top_row + y) }
     }
   }
@@ -136,7 +138,12 @@ test "a step cuts no row, and loses no distance, however small the wheels" (
     axes = [(it.inner.x, free[at].inner.x, step.0), (it.inner.y, free[at].inner.y, step.1)]
     for (shown, exact, size) in axes {
       expect shown == 21 or shown % max(size, 1) == 0
-      expect 0 <= exact - shown < max(size, 1) and (shown == 21) == (exact == 21)
+
+      // The stops on either side are further from where the wheels left it, or as far and higher.
+      before = (shown - 1) / max(size, 1) * max(size, 1)
+      after = min(shown + max(size, 1), 21)
+      expect shown == 0 or shown - exact < exact - before
+      expect shown == 21 or exact - shown <= after - exact
     }
   }
 }

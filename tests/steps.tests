@@ -95,10 +95,11 @@ test "a press goes by the offset that's shown" {
   expect pressed.rows[2].was_pressed and clicked.rows[2].was_clicked
 }
 
-test "an offset that's no longer the limit is shown at a multiple" {
+test "an offset that's no longer the limit is shown at the nearest stop" {
   lists = [jump(0, 999), Rows { content: extent(100, 120) }, Rows { content: extent(100, 80) }]
   expect offsets_of(lists) == [offset(0, 65), offset(0, 60), offset(0, 45)]
-  expect offsets_of([jump(0, 999), Rows { viewport: rect(0, 0, 100, 32) }])[1] == offset(0, 60)
+  expect offsets_of([jump(0, 999), Rows { viewport: rect(0, 0, 100, 32) }])[1] == offset(0, 68)
+  expect offsets_of([jump(0, 999), Rows { viewport: rect(0, 0, 100, 30) }])[1] == offset(0, 60)
 }
 
 test "there's no step by default, and a new one applies at once" {
@@ -109,8 +110,8 @@ test "there's no step by default, and a new one applies at once" {
     expect view.offset == offset(0, 27)
   })
 
-  expect show(edit ui, []).view.offset == offset(0, 20)
-  expect show(edit ui, [], Rows { step: extent(1, 15) }).view.offset == offset(0, 15)
+  expect show(edit ui, []).view.offset == offset(0, 30)
+  expect show(edit ui, [], Rows { step: extent(1, 15) }).view.offset == offset(0, 30)
 }
 
 test "each axis has its own step, and one of 1 or less is none" {
@@ -143,7 +144,7 @@ test "wheels of less than a row add up, across idle frames, and none passes outw
     shown.push(list.offset.y)
   }
 
-  expect shown == [0, 0, 10, 10, 20, 10, 10, 0, 0]
+  expect shown == [0, 10, 10, 20, 20, 20, 10, 0, 0]
 }
 
 // What frames show that have one wheel each.
