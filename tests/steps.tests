@@ -125,6 +125,47 @@ test "each axis has its own step, and one of 1 or less is none" {
   expect offsets_of([Rows { content: extent(300, 100), step, jump_to }]) == [expected]
 }
 
+test "a step that's larger than the viewport counts as none, for that declaration" {
+  var ui = Ui<Int>.new(), shown = List<Int>(), hovered = List<Id?>()
+  frames: List<(List<Event>, Int)> = [
+    ([], 35),
+    ([:move(point(5, 25)), wheel(0, 20)], 35),
+    ([], 35),
+    ([], 50),
+    ([], 49),
+  ]
+  for (events, height) in frames {
+    report = ui.frame(events, (edit frame) => {
+      viewport = rect(0, 0, 100, height)
+      frame.region("list", viewport, extent(100, 150), step: extent(1, 50), (edit list, view) => {
+        shown.push(view.offset.y)
+        for n in 0..3 { list.control("b{n}", rect(0, 50 * n + 40, 80, 10)) }
+      })
+    })
+
+    hovered.push(report.hovered)
+  }
+
+  expect shown == [0, 20, 20, 0, 20]
+  expect hovered[2] == Id.of(["list", "b0"])
+}
+
+test "each axis's step is measured against its own side of the viewport, and an equal one counts" {
+  (width, x) = each((101, 199), (100, 100))
+  list = Rows { content: extent(300, 100), step: extent(width, 10), jump_to: offset(199, 27) }
+  expect offsets_of([list]) == [offset(x, 20)]
+}
+
+test "a step counts even where an enclosing viewport is smaller" {
+  var ui = Ui<Int>.new()
+  _ = ui.frame([], (edit frame) => {
+    frame.region("page", rect(0, 0, 100, 5), extent(100, 200), (edit page, _) => {
+      view = declare(edit page, jump(0, 29)).view
+      expect view.offset == offset(0, 20) and view.visible.height == 5
+    })
+  })
+}
+
 test "what a list with a step can't use passes outward" {
   var ui = Ui<Int>.new()
   _ = show_page(edit ui, [])
