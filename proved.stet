@@ -516,6 +516,30 @@ pub fn nearest_stop(edit ui: Ui<Int>, turn: Turn) -> Outcome {
   run(edit ui, turn.events, turn.calls)
 }
 
+// Whatever a region's step, each point of its content has an offset that puts it in the viewport:
+// the one that would center it, or come closest to that within the limits.
+pub fn nothing_out_of_reach(edit ui: Ui<Int>, turn: Turn, point: Point) -> Outcome {
+  claim every index, it in controls_of(turn.calls) {
+    area = ui.shown.areas[index]
+    if it.inside is some(inside) and area.owner is some(id) {
+      area.offset is some(shown)
+        and ui.scrolls.get(id) is some(kept)
+        and shows_if_centered(point.x, shown.x, kept.x.offset, it.rect.width, inside.content.width)
+        and shows_if_centered(
+          point.y, shown.y, kept.y.offset, it.rect.height, inside.content.height,
+        )
+    }
+  }
+
+  run(edit ui, turn.events, turn.calls)
+}
+
+spec fn shows_if_centered(place: Int, shown: Int, kept: Int, viewport: Int, content: Int) -> Bool {
+  if viewport <= 0 or not 0 <= place < content { return true }
+  centered = min(max(place - (viewport - 1) / 2, 0), limit_of(viewport, content))
+  kept != centered or shown <= place < shown + viewport
+}
+
 // A region that jumps keeps just the offset that it's shown at. So no later frame can tell that
 // jump from any other that was shown there.
 pub fn nothing_left_behind(edit ui: Ui<Int>, turn: Turn) -> Outcome {

@@ -70,3 +70,21 @@ test "it takes half the way to the next stop to move a region, either way" (
   expect forward == gap / 2 + 1
   expect turn_until_moved(edit ui, it, high, -x, -y) == (gap - gap / 2, low)
 }
+
+test "the wheel brings every point of the content into a viewport that isn't empty" (it: Declared) {
+  if it.x.viewport <= 0 or it.y.viewport <= 0 { return }
+
+  // This crosses the content at each height in turn, as one reads a page.
+  var ui = Ui<Int>.new(), offsets = Set<Offset>()
+  offsets.add(show(edit ui, [], it).0.offset)
+  for _ in 0..max(it.y.content, 0) {
+    for _ in 0..max(it.x.content, 0) { offsets.add(show(edit ui, [wheel(1, 0)], it).0.offset) }
+    offsets.add(show(edit ui, [wheel(-40, 1)], it).0.offset)
+  }
+
+  for x in 0..max(it.x.content, 0) {
+    for y in 0..max(it.y.content, 0) {
+      expect offsets.any(at => rect(at.x, at.y, it.x.viewport, it.y.viewport).contains(point(x, y)))
+    }
+  }
+}
