@@ -24,10 +24,13 @@ None.
 12. Offsets stay within their limits, and wheel distance is never lost or doubled: what it moved
     regions by, plus what's reported unused, equals what came in. That's counted by the offsets, which
     may be up to half a step either side of what's shown.
-13. A region with a step is only ever shown at a stop, which is a multiple of the step or its limit.
-    It's the stop nearest its offset, and the lower one in a tie.
-14. On an axis with no step, a region is shown at exactly its offset.
+13. A step counts if it's more than 1, and no larger than the region's own viewport on that axis.
+    The region is then only ever shown at a stop, which is a multiple of the step or its limit. It's
+    the stop nearest its offset, and the lower one in a tie.
+14. On an axis with no step that counts, a region is shown at exactly its offset.
 15. After a jump, a region behaves just as if it had jumped to where it was shown.
+16. Whatever its step, the wheel can bring every point of a region's content into its viewport, if
+    that isn't empty.
 
 ## Other rules
 - A rectangle includes its left and top edges, and not the others. One whose width or height is zero

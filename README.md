@@ -93,13 +93,15 @@ content's size and a step fit in 32 bits.
 - **An offset** starts at (0, 0), and each declaration brings it between 0 and the content's size
   minus the viewport's. `jump_to` sets it at once, over that frame's wheel. It's kept and retired as
   state is, apart from your own. A region that repeats a control's identity stays at (0, 0).
-- **A step** is an Extent, such as a column's width and a row's height, where 1 or less means none
-  on that axis. A *stop* is a multiple of it within the limits, or the limit itself, so the last row
-  can be seen whole. The region is shown at the stop nearest its offset, and at the lower one in a
-  tie. The View, hovers and presses go by what's shown. A wheel's part of a step is kept, also
-  through a changed declaration, so a trackpad's small wheels add up. **When they've left the offset
-  halfway between two stops, the least wheel can still tip it,** and a click right behind that wheel
-  lands on the row that it brings. A jump goes to the stop at or below it, which becomes the offset.
+- **A step** is an Extent, such as a column's width and a row's height. On each axis, one of 1 or
+  less counts as none. So does one that's larger than the region's own viewport in that declaration,
+  since it would skip content. Enclosing viewports play no part in that.
+- **A stop** is a multiple of the step within the limits, or the limit itself, so the last row can
+  be seen whole. The region is shown at the stop nearest its offset, and at the lower one in a tie.
+  The View, hovers and presses go by what's shown. A jump goes to the stop at or below it, which
+  becomes the offset. A wheel's part of a step is kept, also through a changed declaration, so a
+  trackpad's small wheels add up. When they've left the offset halfway between two stops, the least
+  wheel can still tip it, and a click right behind that wheel lands on the row that it brings.
 - **The wheel** goes to the innermost region that is, or encloses, the control on top where it
   happened, by the previous frame's layout. Positive distances increase the offset. On each axis,
   what a region can't use passes outward, and `unused_wheel` totals what none used. Wheels are
@@ -134,11 +136,13 @@ are about frames that finish, and "Panics" below says what could stop one.
 - **Clipping.** No part of a control that a region hides is hovered or pressed, by the previous
   frame's layout. A View's `offset`, `corner` and `visible` match that layout.
 - **Offsets.** A region's offset is where it jumps to, or else where the last frame and any wheels
-  left it, brought within its limits. On an axis with no step, it's shown at exactly that offset. A
-  duplicate is shown at (0, 0).
-- **Steps.** On an axis with a step, a region is shown at the stop nearest its offset, and at the
-  lower one in a tie. Only a jump rounds the offset itself, to the stop at or below it, and it keeps
-  just the offset that's shown.
+  left it, brought within its limits. On an axis with no step that counts, it's shown at exactly
+  that offset. A duplicate is shown at (0, 0).
+- **Steps.** On an axis with a step that counts, a region is shown at the stop nearest its offset,
+  and at the lower one in a tie. Only a jump rounds the offset itself, to the stop at or below it,
+  and it keeps just the offset that's shown. Whatever the step, each point of the content has an
+  offset that puts it in the viewport, unless that's empty or the region is a duplicate. That the
+  wheel gets it there is only tested.
 - **Wheels.** Each is acted on once, in order with presses, releases and cancels, however the events
   are split among frames. So a press comes after every earlier wheel, and before any later one. On
   each axis, what the wheels move offsets by, plus `unused_wheel`, is the distance that came in.

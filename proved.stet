@@ -7,7 +7,7 @@ import ./proofs/frames {
 }
 import ./proofs/overlaps {
   Placed, find_alike, finds_the_top, is_on_top, is_top, is_visible, kept_offset, reached_is_visible,
-  is_nearest, limit_of, shows, shows_offsets, stores_offsets,
+  is_nearest, limit_of, shows, shows_offsets, step_of, stores_offsets,
 }
 import ./proofs/strokes {
   Stroke, Ending, position_of, spins_ahead_of, spins_of, spins_stay_put, stays_put, strokes_of,
@@ -465,21 +465,22 @@ pub fn offsets_shown(edit ui: Ui<Int>, turn: Turn) -> Outcome {
   run(edit ui, turn.events, turn.calls)
 }
 
-// No region is shown with a row cut off at its top, unless it's at its limit. And a step never
-// puts one out by more than half a row, or at all at either end or on an axis that has none.
+// Where a step counts, no region is shown with a row cut off at its top, unless it's at its limit.
+// And a step never puts one out by more than half a row, or at all at either end or on an axis that
+// has none.
 pub fn whole_rows(edit ui: Ui<Int>, turn: Turn) -> Outcome {
   claim every index, it in controls_of(turn.calls) {
     if it.inside is some(inside) {
       area = ui.shown.areas[index]
       limit_x = limit_of(it.rect.width, inside.content.width)
       limit_y = limit_of(it.rect.height, inside.content.height)
+      step = step_of(it.rect, inside)
       area.offset is some(shown)
-        and cuts_no_row(shown.x, limit_x, inside.step.width)
-        and cuts_no_row(shown.y, limit_y, inside.step.height)
+        and cuts_no_row(shown.x, limit_x, step.x)
+        and cuts_no_row(shown.y, limit_y, step.y)
         and if area.owner is some(id) {
           kept = kept_offset(it.rect, inside, result.turned.get(id))
-          keeps_up(shown.x, kept.x, limit_x, inside.step.width)
-            and keeps_up(shown.y, kept.y, limit_y, inside.step.height)
+          keeps_up(shown.x, kept.x, limit_x, step.x) and keeps_up(shown.y, kept.y, limit_y, step.y)
         }
     }
   }
@@ -506,10 +507,11 @@ pub fn nearest_stop(edit ui: Ui<Int>, turn: Turn) -> Outcome {
     if it.inside is some(inside) and area.owner is some(id) {
       limit_x = limit_of(it.rect.width, inside.content.width)
       limit_y = limit_of(it.rect.height, inside.content.height)
+      step = step_of(it.rect, inside)
       area.offset is some(shown)
         and ui.scrolls.get(id) is some(kept)
-        and is_nearest(shown.x, kept.x.offset, limit_x, inside.step.width)
-        and is_nearest(shown.y, kept.y.offset, limit_y, inside.step.height)
+        and is_nearest(shown.x, kept.x.offset, limit_x, step.x)
+        and is_nearest(shown.y, kept.y.offset, limit_y, step.y)
     }
   }
 

@@ -13,6 +13,14 @@ pub data Axis { offset: Length = 0, limit: Length = 0 } where offset <= limit
 // The limits are those of the region's latest declaration.
 pub data Scroll { x: Axis = Axis {}, y: Axis = Axis {} }
 
+// A step that's larger than the viewport counts as none, since its stops would skip some content.
+pub fn step_that_counts(step: Extent, viewport: Viewport) -> Extent {
+  Extent {
+    width: if step.width <= viewport.width { step.width } else { 1 },
+    height: if step.height <= viewport.height { step.height } else { 1 },
+  }
+}
+
 // The point of the content that's shown at the viewport's corner. This leaves the offset as it is,
 // so that wheels of less than a step add up.
 pub fn Scroll.shown(self, step: Extent) -> Point {

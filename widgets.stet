@@ -13,7 +13,7 @@ import ./input
 import ./layout { Layout, stays_in_range }
 import ./memory { Memory }
 import ./pointer { Pointer, Signals }
-import ./scroll { Scroll, turn_wheels }
+import ./scroll { Scroll, step_that_counts, turn_wheels }
 
 pub type Coordinate = geometry.Coordinate
 pub type Distance = geometry.Distance
@@ -50,7 +50,8 @@ pub data Interaction {
 pub data View {
   interaction: Interaction,
 
-  // How far the content is shown as scrolled. With a step, that's a multiple of it or the limit.
+  // How far the content is shown as scrolled. With a step that counts, that's a multiple of it or
+  // the limit.
   offset: Offset,
 
   // Where the content's top left corner is in the window. Add this to a rectangle to draw it.
@@ -221,9 +222,10 @@ pub fn Frame.control(edit self, name: Str, rect: Rect, layer: Int = 0) -> ignora
 // Its offset is kept from frame to frame, as state is, unless `jump_to` replaces it. If this frame
 // already has a control with the same identity, this one is reported and stays at (0, 0).
 //
-// On an axis whose `step` is more than 1, such as a row's height, it's shown at the stop nearest
-// its offset: a multiple of the step, or its limit. A wheel's part of a step is kept, so small ones
-// add up. A jump goes to the stop at or below it, and keeps nothing more.
+// On an axis whose `step`, such as a row's height, is more than 1 and no larger than the viewport,
+// it's shown at the stop nearest its offset: a multiple of the step, or its limit. A wheel's part
+// of a step is kept, so small ones add up. A jump goes to the stop at or below it, and keeps
+// nothing more.
 pub inline fn Frame.region<State: Owned, R: Owned, E>(
   edit self,
   name: Str,
@@ -260,8 +262,9 @@ fn Frame.open_region(
     Point { x: 0, y: 0 }
   } else {
     edit scroll = @scrolls.remember(id, Scroll {})
-    scroll = scroll.fitted(viewport, content, jump_to, step)
-    scroll.shown(step)
+    counted = step_that_counts(step, viewport)
+    scroll = scroll.fitted(viewport, content, jump_to, counted)
+    scroll.shown(counted)
   }
 
   interaction = @add_control(id, viewport, layer, offset)

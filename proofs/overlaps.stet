@@ -179,18 +179,19 @@ pub spec fn has_offset(area: Area, declared: Inside?, stored: Memory<Scroll>) ->
   offset = area.offset else return false
   id = area.owner else return offset.x == 0 and offset.y == 0
   kept = kept_offset(area.rect, inside, stored.get(id))
-  offset.x == stop_of(kept.x, limit_of(area.rect.width, inside.content.width), inside.step.width)
-    and offset.y
-      == stop_of(kept.y, limit_of(area.rect.height, inside.content.height), inside.step.height)
+  step = step_of(area.rect, inside)
+  offset.x == stop_of(kept.x, limit_of(area.rect.width, inside.content.width), step.x)
+    and offset.y == stop_of(kept.y, limit_of(area.rect.height, inside.content.height), step.y)
 }
 
 // The offset that a region has once it's declared.
 pub spec fn kept_offset(viewport: Rect, inside: Inside, stored: Scroll?) -> Offset {
   limit_x = limit_of(viewport.width, inside.content.width)
   limit_y = limit_of(viewport.height, inside.content.height)
+  step = step_of(viewport, inside)
   Offset {
-    x: kept_on_axis(stored?.x.offset else 0, inside.jump_to?.x, limit_x, inside.step.width),
-    y: kept_on_axis(stored?.y.offset else 0, inside.jump_to?.y, limit_y, inside.step.height),
+    x: kept_on_axis(stored?.x.offset else 0, inside.jump_to?.x, limit_x, step.x),
+    y: kept_on_axis(stored?.y.offset else 0, inside.jump_to?.y, limit_y, step.y),
   }
 }
 
@@ -199,6 +200,14 @@ pub spec fn kept_offset(viewport: Rect, inside: Inside, stored: Scroll?) -> Offs
 spec fn kept_on_axis(stored: Int, jump_to: Int?, limit: Int, step: Int) -> Int {
   wanted = jump_to else return min(max(stored, 0), limit)
   stop_below_of(min(max(wanted, 0), limit), limit, step)
+}
+
+// The step that counts on each axis, or 1 for none.
+pub spec fn step_of(viewport: Rect, inside: Inside) -> Offset {
+  Offset {
+    x: if 1 < inside.step.width <= viewport.width { inside.step.width } else { 1 },
+    y: if 1 < inside.step.height <= viewport.height { inside.step.height } else { 1 },
+  }
 }
 
 // A place where a region may be shown. With no step, that's any within its limits.
@@ -222,7 +231,7 @@ pub spec fn stop_of(offset: Int, limit: Int, step: Int) -> Int {
   opaque
 
   claim if 0 <= offset <= limit { is_nearest(result, offset, limit, step) }
-  claim if 0 <= offset <= limit { 2 * (result - offset).abs() <= max(step, 0) }
+  claim if 0 <= offset <= limit { -max(step, 1) <= 2 * (result - offset) < max(step, 1) }
   claim if is_stop(offset, limit, step) { result == offset }
 
   below = stop_below_of(offset, limit, step)

@@ -78,8 +78,8 @@ fn Listing.add_region(edit self, around: Surroundings, region: Region) {
       max(0, max(0, region.content.height) - max(0, viewport.height)),
     )
 
-    stops_x = stops_of(limit.x, region.grid.width)
-    stops_y = stops_of(limit.y, region.grid.height)
+    stops_x = stops_of(limit.x, region.grid.width, viewport.width)
+    stops_y = stops_of(limit.y, region.grid.height, viewport.height)
     var kept = bounded(region.jump() else @offsets.get(own.id) else offset(0, 0), limit)
     if region.jump_to is not none {
       kept = offset(at_or_below(kept.x, stops_x), at_or_below(kept.y, stops_y))
@@ -111,8 +111,10 @@ fn bounded(wanted: Offset, limit: Offset) -> Offset {
 }
 
 // All the places where a region may be shown, lowest first.
-fn stops_of(limit: Int, step: Int) -> List<Int> {
-  List.filled_by(limit + 1, it => it).filter(it => step <= 1 or it % step == 0 or it == limit)
+fn stops_of(limit: Int, step: Int, viewport: Int) -> List<Int> {
+  places = List.filled_by(limit + 1, it => it)
+  if step <= 1 or step > viewport { return places }
+  places.filter(it => it % step == 0 or it == limit)
 }
 
 fn at_or_below(wanted: Int, stops: [Int]) -> Int {

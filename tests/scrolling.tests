@@ -136,12 +136,13 @@ test "a step cuts no row, and loses no distance, however small the wheels" (
   for at, it in stepped {
     expect it.page == free[at].page and it.unused == free[at].unused
     axes = [(it.inner.x, free[at].inner.x, step.0), (it.inner.y, free[at].inner.y, step.1)]
-    for (shown, exact, size) in axes {
-      expect shown == 21 or shown % max(size, 1) == 0
+    for (shown, exact, declared) in axes {
+      size = if 1 < declared <= 9 { declared } else { 1 }
+      expect shown == 21 or shown % size == 0
 
       // The stops on either side are further from where the wheels left it, or as far and higher.
-      before = (shown - 1) / max(size, 1) * max(size, 1)
-      after = min(shown + max(size, 1), 21)
+      before = (shown - 1) / size * size
+      after = min(shown + size, 21)
       expect shown == 0 or shown - exact < exact - before
       expect shown == 21 or exact - shown <= after - exact
     }

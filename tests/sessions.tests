@@ -40,12 +40,14 @@ pub table Content | width: Int | height: Int {
   negative        | -1         | -1
 }
 
-// Steps that divide a limit, that don't, and that are beyond it.
+// Steps that divide a limit, that don't, and that are beyond it. The last two fit only the larger
+// viewports, and none.
 pub table Grid | width: Int | height: Int {
   free         | 1          | 1
   rows         | 0          | 7
   columns      | 4          | -3
   cells        | 6          | 4
+  pages        | 20         | 14
   huge         | 99         | 99
 }
 

@@ -118,7 +118,7 @@ test "each axis has its own step, and one of 1 or less is none" {
   (step, jump_to, expected) = each(
     (extent(25, 0), offset(60, 27), offset(50, 27)),
     (extent(-5, 1), offset(60, 27), offset(60, 27)),
-    (extent(500, 10), offset(199, 27), offset(0, 20)),
+    (extent(500, 10), offset(199, 27), offset(199, 20)),
     (extent(500, 10), offset(200, 27), offset(200, 20)),
   )
 
@@ -262,5 +262,16 @@ test "the largest and the least steps work in the largest content" {
   (least, most) = (-(1 << 31), (1 << 31) - 1)
   list = Rows { viewport: rect(0, 0, 0, 0), content: extent(most, most), step: extent(least, most) }
   expect offsets_of([most - 1, most].map(to => Rows { ..list, jump_to: offset(to, to) }))
-    == [offset(most - 1, 0), offset(most, most)]
+    == [offset(most - 1, most - 1), offset(most, most)]
+}
+
+test "a step as large as a viewport counts in the largest content" {
+  (step, most) = ((1 << 30) - 1, (1 << 31) - 1)
+  viewport = rect(0, 0, step, step)
+  list = Rows { viewport, content: extent(most, most), step: extent(step, step) }
+  var ui = jumped_to(0)
+  expect show(edit ui, [], Rows { ..list, jump_to: offset(most, step - 1) }).view.offset
+    == offset(step + 1, 0)
+  expect show(edit ui, [wheel(-1, step / 2)], list).view.offset == offset(step, 0)
+  expect show(edit ui, [wheel(most, 1)], list).view.offset == offset(step + 1, step)
 }
