@@ -56,6 +56,25 @@ pub fn declare_list(edit frame: Frame<Int>, names: [Text]) {
 }
 ```
 
+**Don't declare a control only while what it covers is hovered.** It takes that hover away, so it
+will flicker, miss its clicks and never let the caller sleep. For a button that shows while its row
+is hovered, declare it in every frame, and let the hover decide only whether it's drawn:
+
+```stet
+import local/widgets { Frame, Rect }
+
+pub fn declare_row(edit frame: Frame<Int>) {
+  row = frame.control("row", Rect { x: 0, y: 0, width: 80, height: 10 })
+  delete = frame.control("delete", Rect { x: 70, y: 0, width: 10, height: 10 })
+  if row.is_hovered or delete.is_hovered or delete.is_held { Console.print("draw the button") }
+  if row.was_clicked { Console.print("open") }
+  if delete.was_clicked { Console.print("delete") }
+}
+```
+
+The button is there even when it isn't drawn. So a press that no hover came before, such as a tap on
+a touch screen, can click it unseen.
+
 ## Calls
 | Call | What it does |
 |-|-|
