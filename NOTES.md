@@ -22,8 +22,8 @@ None.
 11. A press lands on a layout that shows every earlier wheel and no later one, however events are
     split among frames.
 12. Offsets stay within their limits, and wheel distance is never lost or doubled: what it moved
-    regions by, plus what's reported unused, equals what came in. That's counted by the offsets, which
-    may be up to half a step either side of what's shown.
+    regions by, plus what's reported unused, equals what came in. That's counted by the offsets,
+    which may be up to half a step either side of what's shown.
 13. A step counts if it's more than 1, and no larger than the region's own viewport on that axis.
     The region is then only ever shown at a stop, which is a multiple of the step or its limit. It's
     the stop nearest its offset, and the lower one in a tie.

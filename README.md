@@ -72,8 +72,8 @@ pub fn declare_row(edit frame: Frame<Int>) {
 }
 ```
 
-The button is there even when it isn't drawn. So a press that no hover came before, such as a tap on
-a touch screen, can click it unseen.
+The button is there even when it isn't drawn. So a press with no hover before it, such as a tap on a
+touch screen, can click it unseen.
 
 ## Calls
 | Call | What it does |

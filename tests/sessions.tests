@@ -40,8 +40,8 @@ pub table Content | width: Int | height: Int {
   negative        | -1         | -1
 }
 
-// Steps that divide a limit, that don't, and that are beyond it. The last two fit only the larger
-// viewports, and none.
+// Steps that divide a limit, that don't, and that are beyond it. `pages` counts only in the
+// larger viewports, and `huge` in none.
 pub table Grid | width: Int | height: Int {
   free         | 1          | 1
   rows         | 0          | 7
