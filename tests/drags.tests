@@ -1,5 +1,5 @@
 import widgets { Drag, Event, Interaction, Offset, Point, Rect }
-import ./helpers { Control, Outcome, at, control, run, run_until_idle, showing }
+import ./helpers { Arrival, Control, Outcome, at, control, deliver, run, run_until_idle, showing }
 
 fn slider() -> List<Control> { [control("slider", 0)] }
 
@@ -74,9 +74,6 @@ test "a cancel while the button is up doesn't hold back the moves after it" {
   expect frames[0].pointer == at(20) and not frames[0].report.needs_frame
 }
 
-// An event, and how many frames run before the next one arrives.
-data Arrival { event: Event, frames_after: Int } where 0 <= frames_after <= 2
-
 data Ending { origin: Point, position: Point }
 
 // Where each press's drag ends, going by the events alone.
@@ -96,20 +93,19 @@ fn endings_of(events: [Event]) -> List<Ending> {
   endings
 }
 
-test "a drag ends at its last point, however its events are split" (arrivals: List<Arrival>) {
+test "a drag ends at its last point, however its events are split" (
+  arrivals: List<Arrival<Event>>,
+) {
   // This contains every point, so each press begins a drag.
   rect = Rect { x: -(1 << 31), y: -(1 << 31), width: 1 << 32, height: 1 << 32 }
   canvas = [Control { name: "canvas", rect }]
 
-  var ui = showing(canvas), outcomes = List<Outcome>(), events = List<Event>()
-  for arrival in arrivals {
-    events.push(arrival.event)
-    for _ in 0..arrival.frames_after {
-      outcomes.push(run(edit ui, replace(edit events, []), canvas))
-    }
-  }
-
-  outcomes.append(run_until_idle(edit ui, events, canvas))
+  var ui = showing(canvas), outcomes = List<Outcome>()
+  deliver(edit ui, arrivals, (edit running, events) => {
+    outcome = run(edit running, events, canvas)
+    outcomes.push(outcome)
+    outcome.report
+  })
 
   var endings = List<Ending>(), x = 0, y = 0
   for outcome in outcomes {
@@ -127,5 +123,5 @@ test "a drag ends at its last point, however its events are split" (arrivals: Li
     if drag.step != Offset { x: 0, y: 0 } { expect outcome.report.needs_frame }
   }
 
-  expect endings == endings_of(arrivals.map(arrival => arrival.event))
+  expect endings == endings_of(arrivals.map(arrival => arrival.input))
 }

@@ -73,3 +73,26 @@ pub fn extent(width: Int, height: Int) -> Extent { Extent { width, height } }
 pub fn offset(x: Int, y: Int) -> Offset { Offset { x, y } }
 
 pub fn wheel(x: Int, y: Int) -> Event { :wheel(Distance { x, y }) }
+
+pub fn click(here: Point) -> List<Event> { [:press(here), :release(here)] }
+
+pub type FrameCount = Int where 0 <= it <= 2
+
+// Some input, and how many frames run before the next arrives. A test that needs its events to come
+// close together generates a narrower type than Event, and converts it.
+pub data Arrival<Input> { input: Input, frames_after: FrameCount }
+
+// Sends the events to an interface, and then runs only the frames that it asks for.
+pub fn deliver(
+  edit ui: Ui<Int>,
+  arrivals: [Arrival<Event>],
+  run_frame: fn(edit Ui<Int>, [Event]) -> Report,
+) {
+  var events = List<Event>()
+  for arrival in arrivals {
+    events.push(arrival.input)
+    for _ in 0..arrival.frames_after { _ = run_frame(edit ui, replace(edit events, [])) }
+  }
+
+  while run_frame(edit ui, replace(edit events, [])).needs_frame {}
+}

@@ -1,17 +1,13 @@
 // The harms that scrolling must never do, tested without the model.
 import widgets { Event, Extent, Offset, Point, Rect, Ui }
-import ./helpers { extent, offset, point, rect, wheel }
+import ./helpers { Arrival, deliver, extent, offset, point, rect, wheel }
 
 type Small = Int where -40 <= it <= 40
 type Place = Int where 0 <= it <= 11
-type FrameCount = Int where 0 <= it <= 2
 type Input = move(Place) | press(Place) | release(Place) | wheel(Small, Small) | leave | cancel
 
-// An event, and how many frames run before the next one arrives.
-data Arrival { input: Input, frames_after: FrameCount }
-
-fn Arrival.event(self) -> Event {
-  match @input {
+fn Input.event(self) -> Event {
+  match self {
     :move(y) => :move(point(5, y))
     :press(y) => :press(point(5, y))
     :release(y) => :release(point(5, y))
@@ -21,18 +17,13 @@ fn Arrival.event(self) -> Event {
   }
 }
 
-// Sends the events to a new interface, and then runs only the frames that it asks for.
-fn deliver(arrivals: [Arrival], run_frame: fn(edit Ui<Int>, [Event]) -> Bool) {
-  var ui = Ui<Int>.new(), events = List<Event>()
-  for arrival in arrivals {
-    events.push(arrival.event())
-    for _ in 0..arrival.frames_after { _ = run_frame(edit ui, replace(edit events, [])) }
-  }
-
-  while run_frame(edit ui, replace(edit events, [])) {}
+fn as_events(arrivals: [Arrival<Input>]) -> List<Arrival<Event>> {
+  arrivals.map(it => Arrival { input: it.input.event(), frames_after: it.frames_after })
 }
 
-test "a press lands on the row that the wheels before it scrolled to" (arrivals: List<Arrival>) {
+test "a press lands on the row that the wheels before it scrolled to" (
+  arrivals: List<Arrival<Input>>,
+) {
   step = each(1, 7)
   var expected = List<Int>(), scrolled = 0, pointer: Int? = none
   for arrival in arrivals {
@@ -48,8 +39,9 @@ test "a press lands on the row that the wheels before it scrolled to" (arrivals:
   }
 
   var pressed = List<Int>()
-  deliver(arrivals, (edit ui, events) => {
-    report = ui.frame(events, (edit frame) => {
+  var ui = Ui<Int>.new()
+  deliver(edit ui, as_events(arrivals), (edit running, events) => {
+    running.frame(events, (edit frame) => {
       frame.region(
         "list",
         rect(0, 0, 10, 10),
@@ -62,8 +54,6 @@ test "a press lands on the row that the wheels before it scrolled to" (arrivals:
         },
       )
     })
-
-    report.needs_frame
   })
 
   expect pressed == expected
@@ -71,10 +61,13 @@ test "a press lands on the row that the wheels before it scrolled to" (arrivals:
 
 fn plus(a: Offset, b: Offset) -> Offset { offset(a.x + b.x, a.y + b.y) }
 
-test "no distance is lost or doubled, and nothing hidden responds" (arrivals: List<Arrival>) {
+test "no distance is lost or doubled, and nothing hidden responds" (
+  arrivals: List<Arrival<Input>>,
+) {
   var moved = offset(0, 0), unused = offset(0, 0), drawn = List<Rect>()
-  deliver(arrivals, (edit ui, events) => {
-    report = ui.frame(events, (edit frame) => {
+  var ui = Ui<Int>.new()
+  deliver(edit ui, as_events(arrivals), (edit running, events) => {
+    report = running.frame(events, (edit frame) => {
       frame.region("page", rect(0, 1, 10, 10), extent(13, 18), (edit page, outer) => {
         page.region("inner", rect(2, 4, 9, 9), extent(30, 30), (edit inner, view) => {
           expect 0 <= outer.offset.x <= 3 and 0 <= outer.offset.y <= 8
@@ -93,7 +86,7 @@ test "no distance is lost or doubled, and nothing hidden responds" (arrivals: Li
     })
 
     unused = plus(unused, report.unused_wheel)
-    report.needs_frame
+    report
   })
 
   var came_in = offset(0, 0)
@@ -107,11 +100,12 @@ test "no distance is lost or doubled, and nothing hidden responds" (arrivals: Li
 // What a frame showed of an inner region with this step, and what it passed outward.
 data Passed { inner: Offset, page: Offset, unused: Offset }
 
-fn frames_with(step: Extent, arrivals: [Arrival]) -> List<Passed> {
+fn frames_with(step: Extent, arrivals: [Arrival<Input>]) -> List<Passed> {
   var frames = List<Passed>()
-  deliver(arrivals, (edit ui, events) => {
+  var ui = Ui<Int>.new()
+  deliver(edit ui, as_events(arrivals), (edit running, events) => {
     var offsets = (offset(0, 0), offset(0, 0))
-    report = ui.frame(events, (edit frame) => {
+    report = running.frame(events, (edit frame) => {
       frame.region("page", rect(0, 1, 10, 10), extent(13, 18), (edit page, outer) => {
         page.region("inner", rect(2, 4, 9, 9), extent(30, 30), step: step, (edit _, view) => {
           offsets = (view.offset, outer.offset)
@@ -120,7 +114,7 @@ fn frames_with(step: Extent, arrivals: [Arrival]) -> List<Passed> {
     })
 
     frames.push(Passed { inner: offsets.0, page: offsets.1, unused: report.unused_wheel })
-    report.needs_frame
+    report
   })
 
   frames
@@ -128,7 +122,7 @@ fn frames_with(step: Extent, arrivals: [Arrival]) -> List<Passed> {
 
 test "a step cuts no row, and loses no distance, however small the wheels" (
   step: (Small, Small),
-  arrivals: List<Arrival>,
+  arrivals: List<Arrival<Input>>,
 ) {
   stepped = frames_with(extent(step.0, step.1), arrivals)
   free = frames_with(extent(1, 1), arrivals)

@@ -1,7 +1,5 @@
 import widgets { Drag, Event, Frame, Id, Interaction, Offset, Point, Report, Ui, View }
-import ./helpers { extent, offset, point, rect, wheel }
-
-fn click(x: Int, y: Int) -> List<Event> { [:press(point(x, y)), :release(point(x, y))] }
+import ./helpers { click, extent, offset, point, rect, wheel }
 
 // What a frame told its regions and the list's rows, each in their order.
 data Seen { views: List<View> = [], rows: List<Interaction> = [], pointer: Point? = none }
@@ -89,7 +87,7 @@ test "the wheel scrolls the region under the pointer, and the rest is reported" 
 }
 
 test "wheels keep their place among clicks" {
-  burst = click(5, 5) + click(5, 15) + [wheel(0, 20)] + click(5, 15)
+  burst = click(point(5, 5)) + click(point(5, 15)) + [wheel(0, 20)] + click(point(5, 15))
   frames = play([burst] + List.filled(9, List<Event>()))
   expect frames.map(it => it.seen.rows.find_where(row => row.was_pressed))
     == [0, none, none, 1, none, none, none, 3, none, none]
