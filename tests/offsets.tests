@@ -1,42 +1,30 @@
-import widgets { Extent, Frame, Id, Offset, Ui, View }
-import ./helpers { extent, offset, point, rect }
-
-fn list(
-  edit frame: Frame<Int>,
-  jump_to: Offset? = none,
-  content: Extent = extent(100, 100),
-) -> Offset {
-  frame.region(
-    "list",
-    rect(0, 0, 100, 30),
-    content,
-    jump_to: jump_to,
-    (edit _, view) => view.offset,
-  )
-}
-
-// Runs a frame that declares only the list, and returns its offset.
-fn show(edit ui: Ui<Int>, jump_to: Offset? = none, content: Extent = extent(100, 100)) -> Offset? {
-  var result: Offset? = none
-  _ = ui.frame([], (edit frame) => { result = list(edit frame, jump_to, content) })
-  result
-}
-
-fn skip_frame(edit ui: Ui<Int>) {
-  _ = ui.frame([], (edit _) => {})
-}
+import widgets { Event, Id, Ui }
+import ./helpers { Control, extent, offset, point, rect, wheel }
+import ./scenes { Part, free_list, show }
 
 test "an offset stays within each declaration's limits, and is retired as state is" {
   var ui = Ui<Int>.new(1)
-  expect show(edit ui) == offset(0, 0)
-  expect show(edit ui, offset(0, 999)) == offset(0, 70)
-  expect show(edit ui, content: extent(100, 50)) == offset(0, 20)
-  expect show(edit ui) == offset(0, 20)
-  skip_frame(edit ui)
-  expect show(edit ui) == offset(0, 20)
-  skip_frame(edit ui)
-  skip_frame(edit ui)
-  expect show(edit ui) == offset(0, 0)
+  expect show(edit ui, [], [free_list()]).offset() == offset(0, 0)
+  expect show(edit ui, [], [free_list(offset(0, 999))]).offset() == offset(0, 70)
+  expect show(edit ui, [], [free_list(content: extent(100, 50))]).offset() == offset(0, 20)
+  expect show(edit ui, [], [free_list()]).offset() == offset(0, 20)
+  _ = show(edit ui, [], [])
+  expect show(edit ui, [], [free_list()]).offset() == offset(0, 20)
+  _ = show(edit ui, [], [])
+  _ = show(edit ui, [], [])
+  expect show(edit ui, [], [free_list()]).offset() == offset(0, 0)
+}
+
+// The harness passes every argument, so this is where their defaults are tried.
+test "a region that's given no jump and no step is shown where the wheels left it, on both axes" {
+  var ui = Ui<Int>.new()
+  for count in 0..12 {
+    events: List<Event> = if count == 0 { [:move(point(5, 5))] } else { [wheel(1, 3)] }
+    _ = ui.frame(events, (edit frame) => {
+      view = frame.region("list", rect(0, 0, 30, 30), extent(100, 100), (edit _, it) => it)
+      expect view.offset == offset(count, 3 * count)
+    })
+  }
 }
 
 test "negative sizes count as 0" {
@@ -77,34 +65,36 @@ test "the largest regions nest, and their far corners can be hovered" {
   }
 }
 
+// A plain control with the list's name.
+fn namesake() -> Part { :control(Control { name: "list", rect: rect(0, 0, 9, 9) }) }
+
 test "an offset is apart from the state with its name, and only a region keeps it in use" {
   var ui = Ui<Int>.new()
   _ = ui.frame([], (edit frame) => { frame.remember("list", 0) = 7 })
-  expect show(edit ui, offset(0, 20)) == offset(0, 20)
+  expect show(edit ui, [], [free_list(offset(0, 20))]).offset() == offset(0, 20)
   expect ui.remembered(Id.of(["list"])) == 7
 
-  _ = ui.frame([], (edit frame) => { frame.control("list", rect(0, 0, 9, 9)) })
-  expect show(edit ui) == offset(0, 0)
+  _ = show(edit ui, [], [namesake()])
+  expect show(edit ui, [], [free_list()]).offset() == offset(0, 0)
   expect ui.remembered(Id.of(["list"])) == 7
 }
 
 test "a region that repeats a control stays at (0, 0), and leaves the stored offset alone" {
   var ui = Ui<Int>.new()
-  _ = show(edit ui, offset(0, 20))
-  report = ui.frame([], (edit frame) => {
-    frame.control("list", rect(0, 0, 9, 9))
-    expect list(edit frame, offset(0, 5), extent(100, 40)) == offset(0, 0)
-  })
-
-  expect report.duplicates == [:control(Id.of(["list"]))]
-  expect show(edit ui) == offset(0, 20)
+  _ = show(edit ui, [], [free_list(offset(0, 20))])
+  seen = show(edit ui, [], [namesake(), free_list(offset(0, 5), extent(100, 40))])
+  expect seen.offset() == offset(0, 0)
+  expect seen.report.duplicates == [:control(Id.of(["list"]))]
+  expect show(edit ui, [], [free_list()]).offset() == offset(0, 20)
 }
 
 test "a region that only repeats a scope is reported, and scrolls" {
   var ui = Ui<Int>.new()
   report = ui.frame([], (edit frame) => {
     frame.scope("list", (edit _) => {})
-    expect list(edit frame, offset(0, 5)) == offset(0, 5)
+    (viewport, content) = (rect(0, 0, 100, 30), extent(100, 100))
+    view = frame.region("list", viewport, content, jump_to: offset(0, 5), (edit _, it) => it)
+    expect view.offset == offset(0, 5)
   })
 
   expect report.duplicates == [:scope(Id.of(["list"]))]

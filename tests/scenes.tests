@@ -79,7 +79,9 @@ fn declare(
       :control(it) => controls.push(frame.control(it.name, it.rect, it.layer))
       :region(it) => {
         Region { name, viewport, content, layer, jump_to, step, .. } = it
+        pointer = frame.pointer()
         frame.region(name, viewport, content, layer, jump_to, step, (edit inner, view) => {
+          expect inner.pointer() == pointer  // So the one in Seen is what every control found.
           views.push(view)
           declare(edit inner, it.parts, edit views, edit controls)
         })

@@ -1,6 +1,7 @@
 // The harms that scrolling must never do, tested without the model.
-import widgets { Event, Extent, Offset, Point, Rect, Ui }
-import ./helpers { Arrival, deliver, extent, offset, point, rect, wheel }
+import widgets { Event, Extent, Offset, Rect, Ui }
+import ./helpers { Arrival, Control, deliver, extent, offset, point, rect, wheel }
+import ./scenes { Part, Region, Seen, list, show }
 
 type Small = Int where -40 <= it <= 40
 type Place = Int where 0 <= it <= 11
@@ -17,8 +18,17 @@ fn Input.event(self) -> Event {
   }
 }
 
-fn as_events(arrivals: [Arrival<Input>]) -> List<Arrival<Event>> {
-  arrivals.map(it => Arrival { input: it.input.event(), frames_after: it.frames_after })
+// Delivers the input to a new interface that declares this scene in every frame.
+fn frames_of(arrivals: [Arrival<Input>], scene: [Part]) -> List<Seen> {
+  var ui = Ui<Int>.new(), frames = List<Seen>()
+  converted = arrivals.map(it => Arrival { input: it.input.event(), frames_after: it.frames_after })
+  deliver(edit ui, converted, (edit running, events) => {
+    seen = show(edit running, events, scene)
+    frames.push(seen)
+    seen.report
+  })
+
+  frames
 }
 
 test "a press lands on the row that the wheels before it scrolled to" (
@@ -38,25 +48,23 @@ test "a press lands on the row that the wheels before it scrolled to" (
     }
   }
 
+  rows = List.filled_by(50, n => Part.control(Control { name: "{n}", rect: rect(0, n, 10, 1) }))
+  scene = [list(rect(0, 0, 10, 10), extent(10, 50), extent(1, step), parts: rows)]
   var pressed = List<Int>()
-  var ui = Ui<Int>.new()
-  deliver(edit ui, as_events(arrivals), (edit running, events) => {
-    running.frame(events, (edit frame) => {
-      frame.region(
-        "list",
-        rect(0, 0, 10, 10),
-        extent(10, 50),
-        step: extent(1, step),
-        (edit list, _) => {
-          for row in 0..50 {
-            if list.control("{row}", rect(0, row, 10, 1)).was_pressed { pressed.push(row) }
-          }
-        },
-      )
-    })
-  })
+  for seen in frames_of(arrivals, scene) {
+    for index, row in seen.controls {
+      if row.was_pressed { pressed.push(index) }
+    }
+  }
 
   expect pressed == expected
+}
+
+// A region whose limit is (21, 21), partly hidden by a page whose limit is (3, 8).
+fn nested(step: Extent, parts: [Part] = []) -> List<Part> {
+  inner = list(rect(2, 4, 9, 9), extent(30, 30), step, parts: parts)
+  viewport = rect(0, 1, 10, 10)
+  [:region(Region { name: "page", viewport, content: extent(13, 18), parts: [inner] })]
 }
 
 fn plus(a: Offset, b: Offset) -> Offset { offset(a.x + b.x, a.y + b.y) }
@@ -64,30 +72,22 @@ fn plus(a: Offset, b: Offset) -> Offset { offset(a.x + b.x, a.y + b.y) }
 test "no distance is lost or doubled, and nothing hidden responds" (
   arrivals: List<Arrival<Input>>,
 ) {
+  // This fills the content and more, so only the viewports limit it.
+  canvas = Part.control(Control { name: "canvas", rect: rect(-99, -99, 999, 999) })
+
   var moved = offset(0, 0), unused = offset(0, 0), drawn = List<Rect>()
-  var ui = Ui<Int>.new()
-  deliver(edit ui, as_events(arrivals), (edit running, events) => {
-    report = running.frame(events, (edit frame) => {
-      frame.region("page", rect(0, 1, 10, 10), extent(13, 18), (edit page, outer) => {
-        page.region("inner", rect(2, 4, 9, 9), extent(30, 30), (edit inner, view) => {
-          expect 0 <= outer.offset.x <= 3 and 0 <= outer.offset.y <= 8
-          expect 0 <= view.offset.x <= 21 and 0 <= view.offset.y <= 21
-          moved = plus(outer.offset, view.offset)
+  for seen in frames_of(arrivals, nested(extent(1, 1), [canvas])) {
+    (outer, inner) = (seen.views[0], seen.views[1])
+    expect 0 <= outer.offset.x <= 3 and 0 <= outer.offset.y <= 8
+    expect 0 <= inner.offset.x <= 21 and 0 <= inner.offset.y <= 21
+    if seen.controls[0].is_hovered or seen.controls[0].was_pressed {
+      expect seen.pointer is some(here) and drawn.all(each => each.contains(here))
+    }
 
-          // This fills the content and more, so only the viewports limit it.
-          it = inner.control("canvas", rect(-99, -99, 999, 999))
-          if it.is_hovered or it.was_pressed {
-            expect inner.pointer() is some(here) and drawn.all(each => each.contains(here))
-          }
-
-          drawn = [rect(0, 1, 10, 10), rect(outer.corner.x + 2, outer.corner.y + 4, 9, 9)]
-        })
-      })
-    })
-
-    unused = plus(unused, report.unused_wheel)
-    report
-  })
+    moved = plus(outer.offset, inner.offset)
+    unused = plus(unused, seen.report.unused_wheel)
+    drawn = [rect(0, 1, 10, 10), rect(outer.corner.x + 2, outer.corner.y + 4, 9, 9)]
+  }
 
   var came_in = offset(0, 0)
   for arrival in arrivals {
@@ -97,39 +97,19 @@ test "no distance is lost or doubled, and nothing hidden responds" (
   expect plus(moved, unused) == came_in
 }
 
-// What a frame showed of an inner region with this step, and what it passed outward.
-data Passed { inner: Offset, page: Offset, unused: Offset }
-
-fn frames_with(step: Extent, arrivals: [Arrival<Input>]) -> List<Passed> {
-  var frames = List<Passed>()
-  var ui = Ui<Int>.new()
-  deliver(edit ui, as_events(arrivals), (edit running, events) => {
-    var offsets = (offset(0, 0), offset(0, 0))
-    report = running.frame(events, (edit frame) => {
-      frame.region("page", rect(0, 1, 10, 10), extent(13, 18), (edit page, outer) => {
-        page.region("inner", rect(2, 4, 9, 9), extent(30, 30), step: step, (edit _, view) => {
-          offsets = (view.offset, outer.offset)
-        })
-      })
-    })
-
-    frames.push(Passed { inner: offsets.0, page: offsets.1, unused: report.unused_wheel })
-    report
-  })
-
-  frames
-}
-
 test "a step cuts no row, and loses no distance, however small the wheels" (
   step: (Small, Small),
   arrivals: List<Arrival<Input>>,
 ) {
-  stepped = frames_with(extent(step.0, step.1), arrivals)
-  free = frames_with(extent(1, 1), arrivals)
+  stepped = frames_of(arrivals, nested(extent(step.0, step.1)))
+  free = frames_of(arrivals, nested(extent(1, 1)))
   expect stepped.size == free.size
   for at, it in stepped {
-    expect it.page == free[at].page and it.unused == free[at].unused
-    axes = [(it.inner.x, free[at].inner.x, step.0), (it.inner.y, free[at].inner.y, step.1)]
+    expect it.views[0].offset == free[at].views[0].offset
+    expect it.report.unused_wheel == free[at].report.unused_wheel
+
+    (inner, unrounded) = (it.views[1].offset, free[at].views[1].offset)
+    axes = [(inner.x, unrounded.x, step.0), (inner.y, unrounded.y, step.1)]
     for (shown, exact, declared) in axes {
       size = if 1 < declared <= 9 { declared } else { 1 }
       expect shown == 21 or shown % size == 0
