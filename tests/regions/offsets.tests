@@ -1,5 +1,6 @@
+// What offset a region keeps from frame to frame: its limits, its retirement and duplicates.
 import widgets { Event, Id, Ui }
-import ./helpers { Control, extent, offset, point, rect, wheel }
+import ../helpers { Control, extent, offset, point, rect, wheel }
 import ./scenes { Part, free_list, show }
 
 test "an offset stays within each declaration's limits, and is retired as state is" {
@@ -46,25 +47,6 @@ test "negative sizes count as 0" {
   })
 }
 
-test "the largest regions nest, and their far corners can be hovered" {
-  (least, most) = (-(1 << 31), (1 << 31) - 1)
-  var ui = Ui<Int>.new()
-  for step in 0..2 {
-    report = ui.frame([:move(point(least, least))], (edit frame) => {
-      far = offset(most, most)
-      frame.region("a", rect(least, least, 1, 1), extent(most, most), 0, far, (edit outer, _) => {
-        outer.control("last", rect(most - 1, most - 1, Int.max_value(), Int.max_value()))
-        outer.region("b", rect(least, least, 0, 0), extent(most, most), 0, far, (edit _, view) => {
-          expect view.corner.x == least - (most - 1) + least - most
-          expect view.visible.width == 0 and view.visible.height == 0
-        })
-      })
-    })
-
-    if step == 1 { expect report.hovered == Id.of(["a", "last"]) }
-  }
-}
-
 // A plain control with the list's name.
 fn namesake() -> Part { :control(Control { name: "list", rect: rect(0, 0, 9, 9) }) }
 
@@ -98,4 +80,13 @@ test "a region that only repeats a scope is reported, and scrolls" {
   })
 
   expect report.duplicates == [:scope(Id.of(["list"]))]
+}
+
+test "a wheel moves a region that its frame leaves out, but doesn't keep it in use" {
+  (frames_away, expected) = each((1, 10), (2, 0))
+  var ui = Ui<Int>.new(1)
+  _ = show(edit ui, [:move(point(5, 5))], [free_list()])
+  expect show(edit ui, [wheel(0, 10)], []).report.unused_wheel == offset(0, 0)
+  if frames_away == 2 { _ = show(edit ui, [], []) }
+  expect show(edit ui, [], [free_list()]).offsets() == [offset(0, expected)]
 }

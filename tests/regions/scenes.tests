@@ -1,6 +1,6 @@
-// The harness for the tests of scrolling. A scene lists what a frame declares, and `show` runs it.
+// The harness for the tests of regions. A scene lists what a frame declares, and `show` runs it.
 import widgets { Event, Extent, Frame, Interaction, Offset, Point, Rect, Report, Ui, View }
-import ./helpers { Control, extent, offset, point, rect }
+import ../helpers { Control, extent, offset, point, rect }
 
 pub type Part = control(Control) | region(Region)
 
@@ -15,7 +15,7 @@ pub data Region {
 }
 
 // The rows r0 to r9, which are each 10 high.
-pub fn rows() -> List<Part> {
+fn rows() -> List<Part> {
   List.filled_by(10, n => Part.control(Control { name: "r{n}", rect: rect(0, 10 * n, 80, 10) }))
 }
 

@@ -1,5 +1,6 @@
-import widgets { Frame, Id, Offset, Point, Rect, Ui }
-import ./helpers { extent, point, rect }
+// Where a region and its contents lie: how they rank, what's clipped, and how they nest.
+import widgets { Frame, Id, Offset, Point, Ui }
+import ../helpers { extent, offset, point, rect }
 
 // What's hovered at this point, once these controls have been shown.
 fn hovered_at(where_to: Point, declare: fn(edit Frame<Int>)) -> Text {
@@ -53,6 +54,25 @@ test "contents are placed from the corner, and clipped to every viewport around 
       })
     })
   })
+}
+
+test "the largest regions nest, and their far corners can be hovered" {
+  (least, most) = (-(1 << 31), (1 << 31) - 1)
+  var ui = Ui<Int>.new()
+  for step in 0..2 {
+    report = ui.frame([:move(point(least, least))], (edit frame) => {
+      far = offset(most, most)
+      frame.region("a", rect(least, least, 1, 1), extent(most, most), 0, far, (edit outer, _) => {
+        outer.control("last", rect(most - 1, most - 1, Int.max_value(), Int.max_value()))
+        outer.region("b", rect(least, least, 0, 0), extent(most, most), 0, far, (edit _, view) => {
+          expect view.corner.x == least - (most - 1) + least - most
+          expect view.visible.width == 0 and view.visible.height == 0
+        })
+      })
+    })
+
+    if step == 1 { expect report.hovered == Id.of(["a", "last"]) }
+  }
 }
 
 test "a hidden control still counts as declared, and its drag is in window coordinates" {
