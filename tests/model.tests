@@ -3,7 +3,7 @@ import widgets {
   Distance, Drag, Duplicate, Event, Id, Interaction, Offset, Point, Rect, Report, Ui, View,
 }
 import ./helpers { offset, square }
-import ./sessions { Answers, Call, Name, Region, Step, Told, Turn, Widget, run_turn, turns_of }
+import ./sessions { Action, Answers, Call, Name, Region, Told, Turn, Widget, run_turn, turns_of }
 
 // A control as it lies in the window. Its rank has the layer and the number of each region around
 // it, outermost first, and then its own.
@@ -78,8 +78,8 @@ fn Listing.add_region(edit self, around: Surroundings, region: Region) {
       max(0, max(0, region.content.height) - max(0, viewport.height)),
     )
 
-    stops_x = stops_of(limit.x, region.grid.width, viewport.width)
-    stops_y = stops_of(limit.y, region.grid.height, viewport.height)
+    stops_x = stops_of(limit.x, region.step.width, viewport.width)
+    stops_y = stops_of(limit.y, region.step.height, viewport.height)
     var kept = bounded(region.jump() else @offsets.get(own.id) else offset(0, 0), limit)
     if region.jump_to is not none {
       kept = offset(at_or_below(kept.x, stops_x), at_or_below(kept.y, stops_y))
@@ -306,19 +306,19 @@ fn Model.frame(edit self, turn: Turn) -> (List<Told>, List<View>, Report) {
   )
 }
 
-test "every frame agrees with a plain model" (steps: List<Step>) {
+test "every frame agrees with a plain model" (actions: List<Action>) {
   grace_frames = each(0, 2)
   var ui = Ui<Int>.new(grace_frames), model = Model { grace_frames }
-  for turn in turns_of(steps) {
+  for turn in turns_of(actions) {
     (answers, report) = run_turn(edit ui, turn)
     expect (answers.controls, answers.views, report) == model.frame(turn)
     expect answers.pointer == model.pointer
   }
 }
 
-test "a control is only held, dragged or clicked after its own press" (steps: List<Step>) {
+test "a control is only held, dragged or clicked after its own press" (actions: List<Action>) {
   var ui = Ui<Int>.new(), pressed: Id? = none, x = 0, y = 0
-  for turn in turns_of(steps) {
+  for turn in turns_of(actions) {
     controls = run_turn(edit ui, turn).0.controls
     expect controls.count(each => each.interaction.drag is not none) <= 1
 
@@ -340,9 +340,9 @@ test "a control is only held, dragged or clicked after its own press" (steps: Li
   }
 }
 
-test "once no frame is needed, more frames would show nothing new" (steps: List<Step>) {
+test "once no frame is needed, more frames would show nothing new" (actions: List<Action>) {
   var ui = Ui<Int>.new(), press_count = 0, wheel_count = 0
-  for turn in turns_of(steps) {
+  for turn in turns_of(actions) {
     press_count += turn.events.count(event => event is :press(_))
     wheel_count += turn.events.count(event => event is :wheel(_))
     (answers, report) = run_turn(edit ui, turn)
@@ -393,10 +393,10 @@ test "state agrees with a list of when each name was last used" (frames: List<Li
   }
 }
 
-test "state in any scope agrees with when its identity was last used" (steps: List<Step>) {
+test "state in any scope agrees with when its identity was last used" (actions: List<Action>) {
   grace_frames = each(0, 2)
   var ui = Ui<Int>.new(grace_frames), counts = Map<Id, Int>(), last_used = Map<Id, Int>()
-  for now, turn in turns_of(steps) {
+  for now, turn in turns_of(actions) {
     listing = listing_of(turn.calls)
     var expected = List<Int>()
     for id in listing.counted {

@@ -42,7 +42,7 @@ pub table Content | width: Int | height: Int {
 
 // Steps that divide a limit, that don't, and that are beyond it. `pages` counts only in the
 // larger viewports, and `huge` in none.
-pub table Grid | width: Int | height: Int {
+pub table Step | width: Int | height: Int {
   free         | 1          | 1
   rows         | 0          | 7
   columns      | 4          | -3
@@ -56,7 +56,7 @@ pub data Region {
   widget: Widget,
   content: Content,
   jump_to: Spin?,
-  grid: Grid,
+  step: Step,
   calls: List<Call>,
   does_fail: Bool,
 }
@@ -87,10 +87,11 @@ type Change =
   | nest(Name)
   | enclose(Widget)
   | toggle_counts
-  | set_grid(Grid)
+  | set_step(Step)
   | set_jump(Spin?)
 
-pub type Step = send(Input) | send_two(Input, Input) | change(Change) | frame | two_frames
+// One thing that happens in a session.
+pub type Action = send(Input) | send_two(Input, Input) | change(Change) | frame | two_frames
 
 pub data Turn { events: List<Event>, calls: List<Call> }
 
@@ -126,7 +127,7 @@ fn first_calls() -> List<Call> {
 }
 
 fn region(widget: Widget, calls: [Call]) -> Call {
-  :region(Region { widget, content: :roomy, jump_to: none, grid: :free, calls, does_fail: false })
+  :region(Region { widget, content: :roomy, jump_to: none, step: :free, calls, does_fail: false })
 }
 
 // The same controls in two regions, one inside the other, and again beneath the inner one.
@@ -145,7 +146,7 @@ fn changed(calls: [Call], change: Change) -> List<Call> {
     :nest(name) => [scope(name, calls)]
     :enclose(widget) => [region(widget, calls)]
     :toggle_counts => toggle_counts(calls)
-    :set_grid(grid) => with_grid(calls, grid)
+    :set_step(step) => with_step(calls, step)
     :set_jump(jump_to) => with_jump(calls, jump_to)
   }
 }
@@ -161,10 +162,10 @@ fn toggle_counts(calls: [Call]) -> List<Call> {
   })
 }
 
-fn with_grid(calls: [Call], grid: Grid) -> List<Call> {
+fn with_step(calls: [Call], step: Step) -> List<Call> {
   calls.map(call => match call {
-    :scope(it) => Call.scope(Scope { ..it, calls: with_grid(it.calls, grid) })
-    :region(it) => :region(Region { ..it, grid, calls: with_grid(it.calls, grid) })
+    :scope(it) => Call.scope(Scope { ..it, calls: with_step(it.calls, step) })
+    :region(it) => :region(Region { ..it, step, calls: with_step(it.calls, step) })
     else => call
   })
 }
@@ -177,20 +178,20 @@ fn with_jump(calls: [Call], jump_to: Spin?) -> List<Call> {
   })
 }
 
-// The frames that some steps describe. Idle ones at the end let the queued input play out. A test
-// that calls this runs three times, beginning with no regions, with free ones and with a grid.
-pub fn turns_of(steps: [Step]) -> List<Turn> {
+// The frames that some actions describe. Idle ones at the end let the queued input play out. A test
+// that calls this runs three times, beginning with no regions, with free ones and with a step.
+pub fn turns_of(actions: [Action]) -> List<Turn> {
   var turns = List<Turn>(), events = List<Event>()
-  var calls = each(first_calls(), first_regions(), with_grid(first_regions(), :cells))
-  for step in steps {
-    match step {
+  var calls = each(first_calls(), first_regions(), with_step(first_regions(), :cells))
+  for action in actions {
+    match action {
       :send(input) => events.append(events_of(input))
       :send_two(first, second) => events.append(events_of(first) + events_of(second))
       :change(change) => calls = changed(calls, change)
       :frame | :two_frames => turns.push(Turn { events: replace(edit events, []), calls })
     }
 
-    if step is :two_frames { turns.push(Turn { events: [], calls }) }
+    if action is :two_frames { turns.push(Turn { events: [], calls }) }
   }
 
   for _ in 0..8 { turns.push(Turn { events: replace(edit events, []), calls }) }
@@ -241,7 +242,7 @@ fn make_calls(edit frame: Frame<Int>, calls: [Call], edit answers: Answers) {
         Widget { name, layer, .. } = it.widget
         id = frame.id(name.name)
         content = Extent { width: it.content.width, height: it.content.height }
-        step = Extent { width: it.grid.width, height: it.grid.height }
+        step = Extent { width: it.step.width, height: it.step.height }
         viewport = it.widget.rect()
         frame.region(name.name, viewport, content, layer, it.jump(), step, (edit inner, view) => {
           answers.controls.push(Told { id, interaction: view.interaction })
