@@ -2,7 +2,7 @@
 import widgets { Ui }
 import ../helpers { extent, offset, point, wheel }
 import ./generated { Declared, Small, corner_wheel }
-import ./scenes { free_list, jump, jumped_to, list, offsets_of, show, started }
+import ./scenes { free_list, jump, jumped_to, list, offsets_of, page, play, show, started }
 
 test "a jump is shown at the multiple below, or at the limit" {
   expect offsets_of([29, 30, 64, 65, 999, -4].map(y => jump(y)))
@@ -45,4 +45,17 @@ test "a jump is just like one to where it was shown" (first: Declared, turns: Li
     seen = show(edit ui, events, declared.scene(turn.jump_to.map(((x, y)) => offset(x, y))))
     expect show(edit twin, events, declared.scene(turn.jump_to.map(_ => seen.offset()))) == seen
   }
+}
+
+test "a jump that would just reveal a row leaves it cut off, unless the caller rounds up" {
+  expect offsets_of([jump(15), jump(20)]) == [offset(0, 10), offset(0, 20)]
+}
+
+test "a region that jumps in every frame can't be scrolled, and still uses up the wheel" {
+  frames =
+    play([[:move(point(5, 5))], [wheel(0, 30)], [wheel(0, 30)], [wheel(0, 80)]], [page(jump(0))])
+
+  expect frames[1..].map(it => it.views[0].offset) == [0, 0, 15].map(y => offset(0, y))
+  expect frames.all(it => it.views[1].offset == offset(0, 0))
+  expect frames.all(it => it.report.unused_wheel == offset(0, 0))
 }

@@ -2,7 +2,8 @@
 import widgets { Event, Extent, Frame, Interaction, Offset, Point, Rect, Report, Ui, View }
 import ../helpers { Control, extent, offset, point, rect }
 
-pub type Part = control(Control) | region(Region)
+// `remember` has a name, and its initial value.
+pub type Part = control(Control) | region(Region) | remember(Text, Int)
 
 pub data Region {
   name: Text,
@@ -15,7 +16,7 @@ pub data Region {
 }
 
 // The rows r0 to r9, which are each 10 high.
-fn rows() -> List<Part> {
+pub fn rows() -> List<Part> {
   List.filled_by(10, n => Part.control(Control { name: "r{n}", rect: rect(0, 10 * n, 80, 10) }))
 }
 
@@ -77,6 +78,7 @@ fn declare(
   for part in parts {
     match part {
       :control(it) => controls.push(frame.control(it.name, it.rect, it.layer))
+      :remember(name, initial) => _ = frame.remember(name, initial)
       :region(it) => {
         Region { name, viewport, content, layer, jump_to, step, .. } = it
         pointer = frame.pointer()

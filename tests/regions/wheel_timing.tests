@@ -2,7 +2,7 @@
 import widgets { Drag, Event, Ui }
 import ../helpers { Arrival, Control, click, extent, offset, point, rect, wheel }
 import ./generated { Input, frames_of }
-import ./scenes { Part, free_list, list, play, show }
+import ./scenes { Part, free_list, list, page, play, show }
 
 test "a wheel waits for the first layout" {
   var ui = Ui<Int>.new()
@@ -74,4 +74,29 @@ test "a press lands on the row that the wheels before it scrolled to" (
   }
 
   expect pressed == expected
+}
+
+test "a wheel of no distance gets a frame, and nothing more" {
+  frames = play([[:move(point(5, 5))], [wheel(0, 0)], []])[1..]
+  expect frames.all(it => it.offset() == offset(0, 0) and it.report.unused_wheel == offset(0, 0))
+  expect frames.map(it => it.report.needs_frame) == [true, false]
+}
+
+test "a wheel behind a cancel waits for the layout after it" {
+  here = point(5, 5)
+  frames =
+    play([[:move(here)], [:press(here)], [wheel(0, 30)], [:cancel, wheel(0, 10)], [], []])[1..]
+  expect frames.map(it => it.offset()) == [0, 30, 30, 30, 40].map(y => offset(0, y))
+  expect frames.map(it => it.controls[0].is_held) == [true, true, false, false, false]
+  expect frames.map(it => it.controls[0].was_canceled) == [false, false, true, false, false]
+  expect not frames.any(it => it.controls[0].was_clicked)
+  expect frames[2..].all(it => it.controls[3].is_hovered)
+}
+
+test "wheels that share a frame go by one layout, so the split decides which region scrolls" {
+  scene = [page(list(rect(0, 10, 100, 35), step: extent(1, 1)))]
+  apart = play([[:move(point(5, 5))], [wheel(0, 20)], [wheel(0, 20)]], scene)
+  expect apart[2].offsets() == [offset(0, 20), offset(0, 20)]
+  together = play([[:move(point(5, 5))], [wheel(0, 20), wheel(0, 20)]], scene)
+  expect together[1].offsets() == [offset(0, 40), offset(0, 0)]
 }
