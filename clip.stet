@@ -1,6 +1,6 @@
 // Where a region's contents lie in the window, and what part of it they may show in.
 
-import ./geometry { Coordinate, Offset, Point, Rect, Viewport }
+import ./geometry { Coordinate, Offset, Point, Rect, RegionOffset, Viewport }
 
 // Each region moves its contents by less than 2^33, so the stack ends long before this range does.
 type Corner = Int where -(1 << 60) <= it <= 1 << 60
@@ -24,7 +24,7 @@ pub fn Clip.visible(self) -> Rect {
 }
 
 // The clip for the contents of a region that's declared inside this one.
-pub fn Clip.inner(self, viewport: Viewport, offset: Point) -> Clip {
+pub fn Clip.inner(self, viewport: Viewport, offset: RegionOffset) -> Clip {
   spec left = @x.corner + viewport.x
   spec top = @y.corner + viewport.y
   claim result.corner().x == left - offset.x and result.corner().y == top - offset.y

@@ -17,6 +17,9 @@ pub data Rect { x: Int, y: Int, width: Int, height: Int }
 // The rectangle that a region shows its contents through.
 pub type Viewport = Rect where fits(it.x) and fits(it.y) and fits(it.width) and fits(it.height)
 
+// How far a region's content is scrolled. That's never more than its size, so it fits in 32 bits.
+pub type RegionOffset = Offset where fits(it.x) and fits(it.y)
+
 // The size of a region's content, or of its step. A negative one counts as 0.
 pub data Extent { width: Coordinate, height: Coordinate }
 

@@ -1,8 +1,11 @@
 // Where one frame put its controls, which the next frame uses to resolve overlaps.
 
-import ./geometry { Point, Rect }
+import ./geometry { Point, Rect, RegionOffset }
 import ./id { Id }
 import ./proofs/overlaps { corner_of, is_reached, is_top, one_top }
+
+// A region has the offset that it's shown at.
+pub type Kind = control | region(RegionOffset)
 
 // A duplicate's area has no owner. It covers what's beneath it, but nobody responds for it.
 pub data Area {
@@ -12,14 +15,13 @@ pub data Area {
   rect: Rect,
   parent: Size?,
   layer: Int,
-
-  // Only a region has an offset.
-  offset: Point?,
-} where stays_in_range(rect, offset)
+  kind: Kind,
+} where stays_in_range(rect, kind)
 
 // Each point of a viewport is over a point of the content that fits in 32 bits.
-pub fn stays_in_range(rect: Rect, offset: Point?) -> Bool {
-  Point { x, y } = offset else return true
+pub fn stays_in_range(rect: Rect, kind: Kind) -> Bool {
+  :region(offset) = kind else return true
+  (x, y) = (offset.x, offset.y)
   x >= 0 and y >= 0 and rect.width <= 0x7fff_ffff - x and rect.height <= 0x7fff_ffff - y
 }
 
@@ -31,31 +33,31 @@ pub type Layout {
   // The region whose contents are being declared.
   internal readonly open_region: Size? = none,
 }
-  claim if @open_region is some(index) { index < @areas.size and @areas[index].offset is not none }
+  claim if @open_region is some(index) { index < @areas.size and @areas[index].kind is :region(_) }
   claim every index, area in @areas {
-    if area.parent is some(parent) { parent < index and @areas[parent].offset is not none }
+    if area.parent is some(parent) { parent < index and @areas[parent].kind is :region(_) }
   }
 
 pub fn Layout.new() -> Layout { Layout {} }
 
 pub fn Layout.has(self, id: Id) -> Bool { @declared.has(id) }
 
-// Adds a control's area, and returns false if its identity was already declared. With an offset
-// it's a region, and the areas that follow are its contents, until it's closed.
-pub fn Layout.add(edit self, take id: Id, rect: Rect, layer: Int, offset: Point?) -> Bool {
-  require stays_in_range(rect, offset)
+// Adds an area, and returns false if its identity was already declared. The areas that follow a
+// region are its contents, until it's closed.
+pub fn Layout.add(edit self, take id: Id, rect: Rect, layer: Int, kind: Kind) -> Bool {
+  require stays_in_range(rect, kind)
 
   spec owner = if (old self).has(old id) { none } else { some(old id) }
   claim result == not (old self).has(old id)
   claim every other: Id { @has(other) == (other == old id or (old self).has(other)) }
-  claim @areas == old @areas + [Area { owner, rect, parent: old @open_region, layer, offset }]
-  claim @open_region == if offset is none { old @open_region } else { some(old @areas.size) }
+  claim @areas == old @areas + [Area { owner, rect, parent: old @open_region, layer, kind }]
+  claim @open_region == if kind is :control { old @open_region } else { some(old @areas.size) }
 
   is_first = @declared.add(id)
   parent = @open_region
   index = @areas.size
-  @areas.push(Area { owner: if is_first { id } else { none }, rect, parent, layer, offset })
-  if offset is not none { @open_region = index }
+  @areas.push(Area { owner: if is_first { id } else { none }, rect, parent, layer, kind })
+  if kind is :region(_) { @open_region = index }
   is_first
 }
 
@@ -95,7 +97,7 @@ pub fn Layout.area_at(self, point: Point) -> Size? {
 
     found = index
     area = @areas[index]
-    offset = area.offset else break
+    :region(offset) = area.kind else break
     inner = Point { x: inner.x - area.rect.x + offset.x, y: inner.y - area.rect.y + offset.y }
   }
 

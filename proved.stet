@@ -456,7 +456,7 @@ pub fn offsets_shown(edit ui: Ui<Int>, turn: Turn) -> Outcome {
   claim stores_offsets(ui.shown, controls, result.turned, ui.scrolls)
   claim every index, it in controls {
     if it.inside is some(inside) {
-      ui.shown.areas[index].offset is some(offset)
+      ui.shown.areas[index].kind is :region(offset)
         and 0 <= offset.x <= limit_of(it.rect.width, inside.content.width)
         and 0 <= offset.y <= limit_of(it.rect.height, inside.content.height)
     }
@@ -475,7 +475,7 @@ pub fn whole_rows(edit ui: Ui<Int>, turn: Turn) -> Outcome {
       limit_x = limit_of(it.rect.width, inside.content.width)
       limit_y = limit_of(it.rect.height, inside.content.height)
       step = step_of(it.rect, inside)
-      area.offset is some(shown)
+      area.kind is :region(shown)
         and cuts_no_row(shown.x, limit_x, step.x)
         and cuts_no_row(shown.y, limit_y, step.y)
         and if area.owner is some(id) {
@@ -508,7 +508,7 @@ pub fn nearest_stop(edit ui: Ui<Int>, turn: Turn) -> Outcome {
       limit_x = limit_of(it.rect.width, inside.content.width)
       limit_y = limit_of(it.rect.height, inside.content.height)
       step = step_of(it.rect, inside)
-      area.offset is some(shown)
+      area.kind is :region(shown)
         and ui.scrolls.get(id) is some(kept)
         and is_nearest(shown.x, kept.x.offset, limit_x, step.x)
         and is_nearest(shown.y, kept.y.offset, limit_y, step.y)
@@ -524,7 +524,7 @@ pub fn nothing_out_of_reach(edit ui: Ui<Int>, turn: Turn, point: Point) -> Outco
   claim every index, it in controls_of(turn.calls) {
     area = ui.shown.areas[index]
     if it.inside is some(inside) and area.owner is some(id) {
-      area.offset is some(shown)
+      area.kind is :region(shown)
         and ui.scrolls.get(id) is some(kept)
         and shows_if_centered(point.x, shown.x, kept.x.offset, it.rect.width, inside.content.width)
         and shows_if_centered(
@@ -548,7 +548,7 @@ pub fn nothing_left_behind(edit ui: Ui<Int>, turn: Turn) -> Outcome {
   claim every index, it in controls_of(turn.calls) {
     area = ui.shown.areas[index]
     if it.inside?.jump_to is not none and area.owner is some(id) {
-      area.offset is some(shown)
+      area.kind is :region(shown)
         and ui.scrolls.get(id) is some(kept)
         and kept.x.offset == shown.x
         and kept.y.offset == shown.y

@@ -1,6 +1,6 @@
 // How far a region has scrolled, how far it may, where it's shown, and how the wheel moves it.
 
-import ./geometry { Coordinate, Distance, Extent, Offset, Point, Viewport }
+import ./geometry { Coordinate, Distance, Extent, Offset, RegionOffset, Viewport }
 import ./input { Wheel }
 import ./layout { Layout }
 import ./memory { Memory }
@@ -23,8 +23,8 @@ pub fn step_that_counts(step: Extent, viewport: Viewport) -> Extent {
 
 // The point of the content that's shown at the viewport's corner. This leaves the offset as it is,
 // so that wheels of less than a step add up.
-pub fn Scroll.shown(self, step: Extent) -> Point {
-  Point { x: @x.shown(step.width), y: @y.shown(step.height) }
+pub fn Scroll.shown(self, step: Extent) -> RegionOffset {
+  Offset { x: @x.shown(step.width), y: @y.shown(step.height) }
 }
 
 // The nearest stop, so that a brush of the wheel moves a region neither way. A tie goes to the
@@ -114,7 +114,7 @@ fn turn_wheel(edit scrolls: Memory<Scroll>, wheel: Wheel, shown: Layout) -> Dist
 
     area = shown.areas[index]
     next = area.parent
-    if area.offset is not none and area.owner is some(id) {
+    if area.kind is :region(_) and area.owner is some(id) {
       edit scroll = scrolls.place_of(id) else panic("the last frame's regions aren't retired yet")
       rest = Distance { x: scroll.x.move_by(rest.x), y: scroll.y.move_by(rest.y) }
     }

@@ -10,7 +10,7 @@ import ./clip { Clip }
 import ./geometry
 import ./id as ids
 import ./input
-import ./layout { Layout, stays_in_range }
+import ./layout { Kind, Layout, stays_in_range }
 import ./memory { Memory }
 import ./pointer { Pointer, Signals }
 import ./scroll { Scroll, step_that_counts, turn_wheels }
@@ -212,7 +212,7 @@ pub fn Frame.control(edit self, name: Str, rect: Rect, layer: Int = 0) -> ignora
   claim if result.is_hovered { @signals.hovered == @id(name) }
   claim if result.is_held or result.was_clicked { @signals.activity?.id == @id(name) }
 
-  @add_control(@id(name), rect, layer, offset: none)
+  @add_area(@id(name), rect, layer, :control)
 }
 
 // Declares a region, and runs `declare` for its contents, which are placed from the content's top
@@ -259,7 +259,7 @@ fn Frame.open_region(
   id = @id(name)
   offset = if @layout.has(id) {
     @scrolls.touch(id)
-    Point { x: 0, y: 0 }
+    Offset { x: 0, y: 0 }
   } else {
     edit scroll = @scrolls.remember(id, Scroll {})
     counted = step_that_counts(step, viewport)
@@ -267,14 +267,9 @@ fn Frame.open_region(
     scroll.shown(counted)
   }
 
-  interaction = @add_control(id, viewport, layer, offset)
+  interaction = @add_area(id, viewport, layer, :region(offset))
   @clip = @clip.inner(viewport, offset)
-  View {
-    interaction,
-    offset: Offset { x: offset.x, y: offset.y },
-    corner: @clip.corner(),
-    visible: @clip.visible(),
-  }
+  View { interaction, offset, corner: @clip.corner(), visible: @clip.visible() }
 }
 
 fn Frame.close_region(edit self, outer: Clip) {
@@ -282,10 +277,10 @@ fn Frame.close_region(edit self, outer: Clip) {
   @clip = outer
 }
 
-fn Frame.add_control(edit self, id: Id, rect: Rect, layer: Int, offset: Point?) -> Interaction {
-  require stays_in_range(rect, offset)
+fn Frame.add_area(edit self, id: Id, rect: Rect, layer: Int, kind: Kind) -> Interaction {
+  require stays_in_range(rect, kind)
 
-  if not @layout.add(id, rect, layer, offset) {
+  if not @layout.add(id, rect, layer, kind) {
     @duplicates.push(:control(id))
     return Interaction {}
   }

@@ -274,7 +274,7 @@ spec fn is_scrolled(frame: Frame<Int>, controls: [Placed], turned: Memory<Scroll
     and stores_offsets(frame.layout, controls, turned, frame.scrolls)
     and (every area in frame.layout.areas {
       if area.owner is some(id) {
-        frame.has_declared(id) and (area.offset is none or frame.scrolls.age(id) == 0)
+        frame.has_declared(id) and (area.kind is :control or frame.scrolls.age(id) == 0)
       }
     })
     and every id: Id {

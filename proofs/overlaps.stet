@@ -15,10 +15,8 @@ pub spec fn corner_of(areas: [Area], region: Int) -> Corner {
   if not 0 <= region < areas.size { return Corner { x: 0, y: 0 } }
   area = areas[region]
   outer = corner_of(areas, parent_of(areas, region))
-  Corner {
-    x: outer.x + area.rect.x - (area.offset?.x else 0),
-    y: outer.y + area.rect.y - (area.offset?.y else 0),
-  }
+  offset = if area.kind is :region(it) { it } else { Offset { x: 0, y: 0 } }
+  Corner { x: outer.x + area.rect.x - offset.x, y: outer.y + area.rect.y - offset.y }
 }
 
 // The innermost region around an area, where -1 stands for the window.
@@ -154,7 +152,7 @@ pub spec fn shows(layout: Layout, controls: [Placed]) -> Bool {
       area.rect == it.rect
         and area.layer == it.layer
         and area.parent == it.parent
-        and (area.offset is none) == (it.inside is none)
+        and (area.kind is :control) == (it.inside is none)
     })
     and (every index in 0..controls.size {
       every id: Id {
@@ -175,8 +173,8 @@ pub spec fn shows_offsets(layout: Layout, controls: [Placed], stored: Memory<Scr
 }
 
 pub spec fn has_offset(area: Area, declared: Inside?, stored: Memory<Scroll>) -> Bool {
-  inside = declared else return area.offset is none
-  offset = area.offset else return false
+  inside = declared else return area.kind is :control
+  :region(offset) = area.kind else return false
   id = area.owner else return offset.x == 0 and offset.y == 0
   kept = kept_offset(area.rect, inside, stored.get(id))
   step = step_of(area.rect, inside)

@@ -3,7 +3,7 @@ import ./frames { Call }
 import ./overlaps { Inside, corner_of, is_visible, stays_in_place }
 import ../clip { Clip }
 import ../layout { Area }
-import ../widgets { Frame, Offset, Point, View }
+import ../widgets { Frame, Point, View }
 
 // A region's view, and its position among the frame's controls.
 pub data Drawn { index: Size, view: View }
@@ -14,8 +14,8 @@ pub spec fn are_true(views: [Drawn], areas: [Area]) -> Bool {
 }
 
 spec fn is_true(view: View, areas: [Area], index: Int) -> Bool {
-  areas.get(index)?.offset is some(offset)
-    and view.offset == Offset { x: offset.x, y: offset.y }
+  areas.get(index)?.kind is some(:region(offset))
+    and view.offset == offset
     and view.corner.x == corner_of(areas, index).x
     and view.corner.y == corner_of(areas, index).y
     and every point: Point {
