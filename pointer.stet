@@ -50,10 +50,10 @@ pub fn Pointer.new() -> Pointer { Pointer {} }
 pub fn Pointer.holder(self) -> Id? { @hold?.id }
 
 // Queues the new events, and acts on as much input as one frame can show.
-pub fn Pointer.begin_frame(edit self, events: [Event], shown: Layout) -> Signals {
+pub fn Pointer.begin_frame(edit self, events: [Event], previous: Layout) -> Signals {
   // Only a press on a control gives it the hold, and only the holder is told anything.
   claim match result.activity {
-    some(it) if it.phase is :pressed => shown.control_at(it.drag.origin) == it.id
+    some(it) if it.phase is :pressed => previous.control_at(it.drag.origin) == it.id
     some(it) => (old self).holder() == it.id
     none => true
   }
@@ -62,11 +62,11 @@ pub fn Pointer.begin_frame(edit self, events: [Event], shown: Layout) -> Signals
     == if result.activity is some(it) and it.phase is :pressed | :held { some(it.id) } else { none }
 
   claim if result.hovered is some(id) {
-    result.position is some(point) and shown.control_at(point) == id
+    result.position is some(point) and previous.control_at(point) == id
   }
 
   // What the holder is told depends on the strokes, and not on how their events arrived.
-  spec play = (old self).next_play(events, shown)
+  spec play = (old self).next_play(events, previous)
   claim @received() == (old self).received() + events
   claim if (old self).is_valid() {
     @is_valid()
@@ -90,8 +90,8 @@ pub fn Pointer.begin_frame(edit self, events: [Event], shown: Layout) -> Signals
   @is_layout_stale = change is some(:release(_) | :cancel(_))
 
   activity = match change {
-    some(:press(point)) => @press(point, shown)
-    some(:release(point)) => @release(point, shown)
+    some(:press(point)) => @press(point, previous)
+    some(:release(point)) => @release(point, previous)
     some(:cancel(cursor)) => {
       @cursor = cursor
       @end_hold(:canceled)
@@ -102,7 +102,7 @@ pub fn Pointer.begin_frame(edit self, events: [Event], shown: Layout) -> Signals
     }
   }
 
-  hovered = @find_hovered(shown)
+  hovered = @find_hovered(previous)
   was_dragged = activity is some(it) and it.drag.step != Offset { x: 0, y: 0 }
   @had_effect = change is not none or not wheels.is_empty() or was_dragged or hovered != @hovered
   @hovered = hovered
@@ -131,21 +131,22 @@ fn Pointer.find_hovered(self, layout: Layout) -> Id? {
   if @is_down and @holder() != id { none } else { id }
 }
 
-fn Pointer.press(edit self, point: Point, shown: Layout) -> Activity? {
+fn Pointer.press(edit self, point: Point, previous: Layout) -> Activity? {
   @cursor = Cursor.at(point)
   @is_down = true
   next = @queue.next()
-  @hold = shown.control_at(point).map(id => {
-    quick_verdict = if next is some(:release(end)) { shown.control_at(end) == id } else { none }
+  @hold = previous.control_at(point).map(id => {
+    quick_verdict = if next is some(:release(end)) { previous.control_at(end) == id } else { none }
     Hold { id, origin: point, position: point, quick_verdict }
   })
 
   @follow(:pressed)
 }
 
-fn Pointer.release(edit self, point: Point, shown: Layout) -> Activity? {
+fn Pointer.release(edit self, point: Point, previous: Layout) -> Activity? {
   @cursor = Cursor.at(point)
-  is_click = @hold is some(hold) and (hold.quick_verdict else (shown.control_at(point) == hold.id))
+  is_click =
+    @hold is some(hold) and (hold.quick_verdict else (previous.control_at(point) == hold.id))
   @end_hold(if is_click { :clicked } else { :released })
 }
 
@@ -251,24 +252,29 @@ pub spec data Play {
 
 // A stroke begins only once the one before it has ended, and the layout has caught up. Wheels
 // that are due come first, and take a hold only as far as the last of them.
-pub spec fn Pointer.next_play(self, events: [Event], shown: Layout) -> Play {
+pub spec fn Pointer.next_play(self, events: [Event], previous: Layout) -> Play {
   if @last_due(events) is some(spin) {
     if not @may_press() { return Play {} }
-    play = if @is_down and spin.stroke is some(it) { continued(@hold, it, shown) } else { Play {} }
+    play = if @is_down and spin.stroke is some(it) {
+      continued(@hold, it, previous)
+    } else {
+      Play {}
+    }
+
     return Play { ..play, wheel_count: @wheels_due(events) }
   }
 
   stroke = @next_stroke(events) else return Play {}
-  if @is_down { return continued(@hold, stroke, shown) }
-  if @may_press() { begun(stroke, shown) } else { Play {} }
+  if @is_down { return continued(@hold, stroke, previous) }
+  if @may_press() { begun(stroke, previous) } else { Play {} }
 }
 
 // A stroke's first frame gives it to the control at its origin.
-spec fn begun(stroke: Stroke, shown: Layout) -> Play {
+spec fn begun(stroke: Stroke, previous: Layout) -> Play {
   origin = stroke.origin
-  id = shown.control_at(origin) else return Play { is_down: true }
+  id = previous.control_at(origin) else return Play { is_down: true }
   quick_verdict = if stroke.ending == :released {
-    some(shown.control_at(stroke.point) == id)
+    some(previous.control_at(stroke.point) == id)
   } else {
     none
   }
@@ -282,11 +288,11 @@ spec fn begun(stroke: Stroke, shown: Layout) -> Play {
 }
 
 // Each later frame catches up with the stroke.
-spec fn continued(before: Hold?, stroke: Stroke, shown: Layout) -> Play {
+spec fn continued(before: Hold?, stroke: Stroke, previous: Layout) -> Play {
   has_ended = stroke.ending is not none
   hold = before else return Play { is_down: not has_ended, has_ended }
   position = stroke.point
-  is_over_holder = hold.quick_verdict else (shown.control_at(position) == hold.id)
+  is_over_holder = hold.quick_verdict else (previous.control_at(position) == hold.id)
   phase: Phase = match stroke.ending {
     none => :held
     some(:released) => if is_over_holder { :clicked } else { :released }

@@ -7,7 +7,7 @@ import ./proofs/frames {
 }
 import ./proofs/overlaps {
   Placed, find_alike, finds_the_top, is_on_top, is_top, is_visible, kept_offset, reached_is_visible,
-  is_nearest, limit_of, shows, shows_offsets, step_of, stores_offsets,
+  is_nearest, limit_of, is_layout_of, shows_offsets, step_of, stores_offsets,
 }
 import ./proofs/strokes {
   Stroke, Ending, position_of, spins_ahead_of, spins_of, spins_stay_put, stays_put, strokes_of,
@@ -49,17 +49,17 @@ pub fn life_of_a_hold(edit ui: Ui<Int>, turn: Turn, id: Id) -> Outcome {
 
 // After a frame, the pointer finds a control just where that frame's declarations put it on top.
 pub fn control_after(edit ui: Ui<Int>, turn: Turn, point: Point) -> Id? {
-  claim shows(ui.shown, controls_of(turn.calls))
-  claim every id: Id { (result == id) == is_on_top(ui.shown, id, point) }
+  claim is_layout_of(ui.layout, controls_of(turn.calls))
+  claim every id: Id { (result == id) == is_on_top(ui.layout, id, point) }
 
   _ = run(edit ui, turn.events, turn.calls)
 
-  ui.shown.control_at(point)
+  ui.layout.control_at(point)
 }
 
 // Only the control that the previous frame put on top is hovered or pressed.
 pub fn only_the_top(edit ui: Ui<Int>, turn: Turn, id: Id) -> Outcome {
-  spec is_under_pointer = result.pointer is some(point) and is_on_top(old ui.shown, id, point)
+  spec is_under_pointer = result.pointer is some(point) and is_on_top(old ui.layout, id, point)
   claim if result.report.hovered == id { is_under_pointer }
   claim if is_under_pointer and (not ui.pointer.is_down or result.report.holder == id) {
     result.report.hovered == id
@@ -75,7 +75,7 @@ pub fn only_the_top(edit ui: Ui<Int>, turn: Turn, id: Id) -> Outcome {
 
 // No part of a control that a region hides is hovered or pressed, by the previous frame's layout.
 pub fn nothing_hidden(edit ui: Ui<Int>, turn: Turn, id: Id) -> Outcome {
-  spec areas = old ui.shown.areas
+  spec areas = old ui.layout.areas
   spec was_pressed = result.answers.active.any(it => it.id == id and it.interaction.was_pressed)
   claim if result.report.hovered == id or result.answers.hovered.has(id) or was_pressed {
     result.pointer is some(point)
@@ -97,7 +97,7 @@ pub fn nothing_hidden(edit ui: Ui<Int>, turn: Turn, id: Id) -> Outcome {
 // The offset, the corner and the visible part that a region is told are the ones that the next
 // frame goes by. So what's drawn by them is just what isn't hidden from the pointer.
 pub fn views_drawn(edit ui: Ui<Int>, turn: Turn) -> List<Drawn> {
-  claim are_true(result, ui.shown.areas)
+  claim are_true(result, ui.layout.areas)
 
   var views = List<Drawn>()
   _ = ui.frame(turn.events, (edit frame) => {
@@ -238,7 +238,7 @@ pub fn any_click(edit ui: Ui<Int>, id: Id, first: Turn, later: [Turn]) -> (List<
 
   // A release that came in time for the frame of its press is judged by the same layout, and any
   // other by the previous frame's.
-  claim shows(result.1, controls_of((later.get(later.size - 2) else first).calls))
+  claim is_layout_of(result.1, controls_of((later.get(later.size - 2) else first).calls))
   claim (old ui).pointer.next_stroke(first.events + events_of(later)) is some(stroke) and {
     ending = ending_played(old ui, first, later)
     is_over_control = if (old ui).pointer.next_stroke(first.events)?.ending is not none {
@@ -269,7 +269,7 @@ pub fn any_click(edit ui: Ui<Int>, id: Id, first: Turn, later: [Turn]) -> (List<
   }
 
   last = later[later.size - 1]
-  previous = ui.shown
+  previous = ui.layout
   prove ui.pointer.received() + last.events
     == (old ui).pointer.received() + first.events + events_of(later)
   proof if ui.pointer.next_stroke(last.events) is some(stroke) {
@@ -286,9 +286,9 @@ pub fn every_click(edit ui: Ui<Int>, calls: [Call], batches: [List<Event>]) -> L
   spec controls = controls_of(calls)
   spec strokes = strokes_of((old ui).pointer.received() + batches.flat_map(it => it))
   spec start = (old ui).pointer.finished()
-  spec layout = old ui.shown
-  proved require not ui.pointer.is_down and shows(ui.shown, controls)
-  proved require shows_offsets(ui.shown, controls, ui.scrolls)
+  spec layout = old ui.layout
+  proved require not ui.pointer.is_down and is_layout_of(ui.layout, controls)
+  proved require shows_offsets(ui.layout, controls, ui.scrolls)
   proved require stays_still(
     controls,
     ui.pointer.wheels_played(),
@@ -301,8 +301,8 @@ pub fn every_click(edit ui: Ui<Int>, calls: [Call], batches: [List<Event>]) -> L
     invariant 0 <= sent <= batches.size
     invariant ui.pointer.received()
       == (old ui).pointer.received() + batches[..sent].flat_map(it => it)
-    invariant shows(ui.shown, controls) and start <= ui.pointer.finished() <= strokes.size
-    invariant shows_offsets(ui.shown, controls, ui.scrolls) and ui.shown.areas == layout.areas
+    invariant is_layout_of(ui.layout, controls) and start <= ui.pointer.finished() <= strokes.size
+    invariant shows_offsets(ui.layout, controls, ui.scrolls) and ui.layout.areas == layout.areas
     invariant ui.pointer.wheels_played() >= (old ui).pointer.wheels_played()
     invariant is_following(ui, strokes, layout)
     invariant clicked == clicks_of(strokes[start..ui.pointer.finished()], layout)
@@ -311,20 +311,20 @@ pub fn every_click(edit ui: Ui<Int>, calls: [Call], batches: [List<Event>]) -> L
     sent = min(sent + 1, batches.size)
     spec number = ui.pointer.finished()
     proof stays_put(ui.pointer.received() + events, batches[sent..].flat_map(it => it), number)
-    prove every point: Point { ui.shown.control_at(point) == layout.control_at(point) }
+    prove every point: Point { ui.layout.control_at(point) == layout.control_at(point) }
     proof if strokes.get(number) is some(it) and layout.control_at(it.origin) is some(id) {
       finds_the_top(layout, id, it.origin)
       prove layout.has(id)
     }
 
-    spec previous = ui.shown
+    spec previous = ui.layout
     spec played = ui.pointer.wheels_played()
     prove ui.pointer.received() + events + batches[sent..].flat_map(it => it)
       == (old ui).pointer.received() + batches.flat_map(it => it)
     outcome = run(edit ui, events, calls)
     prove (every it in controls { it.inside is none }) or ui.pointer.wheels_played() == played
     prove shows_offsets(previous, controls, outcome.turned)
-    proof find_alike(ui.shown, previous, controls, outcome.turned)
+    proof find_alike(ui.layout, previous, controls, outcome.turned)
     prove every id: Id { layout.has(id) == declares(calls, id) }
     prove outcome.clicked() == clicks_of(strokes[number..ui.pointer.finished()], layout)
     clicked.append(outcome.clicked())
@@ -339,12 +339,12 @@ pub fn every_click_from_new(
   later: [List<Event>],
 ) -> (List<Id>, Layout) {
   proved require stays_still(controls_of(calls), 0, first + later.flat_map(it => it))
-  claim shows(result.1, controls_of(calls))
+  claim is_layout_of(result.1, controls_of(calls))
   claim result.0 == clicks_of(strokes_of(first + later.flat_map(it => it)), result.1)
 
   var ui = Ui<Int>.new()
   early = run(edit ui, first, calls).clicked()
-  layout = ui.shown
+  layout = ui.layout
   (early + every_click(edit ui, calls, later), layout)
 }
 
@@ -451,12 +451,12 @@ pub fn no_distance_lost(edit ui: Ui<Int>, turn: Turn) -> Outcome {
 // rounds.
 pub fn offsets_shown(edit ui: Ui<Int>, turn: Turn) -> Outcome {
   spec controls = controls_of(turn.calls)
-  claim shows_offsets(ui.shown, controls, result.turned)
-  claim shows_offsets(ui.shown, controls, ui.scrolls)
-  claim stores_offsets(ui.shown, controls, result.turned, ui.scrolls)
+  claim shows_offsets(ui.layout, controls, result.turned)
+  claim shows_offsets(ui.layout, controls, ui.scrolls)
+  claim stores_offsets(ui.layout, controls, result.turned, ui.scrolls)
   claim every index, it in controls {
     if it.inside is some(inside) {
-      ui.shown.areas[index].kind is :region(offset)
+      ui.layout.areas[index].kind is :region(offset)
         and 0 <= offset.x <= limit_of(it.rect.width, inside.content.width)
         and 0 <= offset.y <= limit_of(it.rect.height, inside.content.height)
     }
@@ -471,7 +471,7 @@ pub fn offsets_shown(edit ui: Ui<Int>, turn: Turn) -> Outcome {
 pub fn whole_rows(edit ui: Ui<Int>, turn: Turn) -> Outcome {
   claim every index, it in controls_of(turn.calls) {
     if it.inside is some(inside) {
-      area = ui.shown.areas[index]
+      area = ui.layout.areas[index]
       limit_x = limit_of(it.rect.width, inside.content.width)
       limit_y = limit_of(it.rect.height, inside.content.height)
       step = step_of(it.rect, inside)
@@ -503,7 +503,7 @@ spec fn keeps_up(shown: Int, kept: Int, limit: Int, step: Int) -> Bool {
 // No stop is nearer a region's offset than the one that it's shown at, and no lower one is as near.
 pub fn nearest_stop(edit ui: Ui<Int>, turn: Turn) -> Outcome {
   claim every index, it in controls_of(turn.calls) {
-    area = ui.shown.areas[index]
+    area = ui.layout.areas[index]
     if it.inside is some(inside) and area.owner is some(id) {
       limit_x = limit_of(it.rect.width, inside.content.width)
       limit_y = limit_of(it.rect.height, inside.content.height)
@@ -522,7 +522,7 @@ pub fn nearest_stop(edit ui: Ui<Int>, turn: Turn) -> Outcome {
 // the one that would center it, or come closest to that within the limits.
 pub fn nothing_out_of_reach(edit ui: Ui<Int>, turn: Turn, point: Point) -> Outcome {
   claim every index, it in controls_of(turn.calls) {
-    area = ui.shown.areas[index]
+    area = ui.layout.areas[index]
     if it.inside is some(inside) and area.owner is some(id) {
       area.kind is :region(shown)
         and ui.scrolls.get(id) is some(kept)
@@ -546,7 +546,7 @@ spec fn shows_if_centered(place: Int, shown: Int, kept: Int, viewport: Int, cont
 // jump from any other that was shown there.
 pub fn nothing_left_behind(edit ui: Ui<Int>, turn: Turn) -> Outcome {
   claim every index, it in controls_of(turn.calls) {
-    area = ui.shown.areas[index]
+    area = ui.layout.areas[index]
     if it.inside?.jump_to is not none and area.owner is some(id) {
       area.kind is :region(shown)
         and ui.scrolls.get(id) is some(kept)
@@ -596,12 +596,12 @@ pub fn safe_to_sleep(edit ui: Ui<Int>, turn: Turn, id: Id) -> Report {
       and (ui.pointer.hold is none or ui.pointer.hold?.position == strokes.last()?.point)
       and (result.hovered == id)
         == (position_of(events) is some(point)
-          and is_on_top(ui.shown, id, point)
+          and is_on_top(ui.layout, id, point)
           and (not is_down or result.holder == id))
   }
 
   report = run(edit ui, turn.events, turn.calls).report
-  proof if position_of(ui.pointer.received()) is some(point) { finds_the_top(ui.shown, id, point) }
+  proof if position_of(ui.pointer.received()) is some(point) { finds_the_top(ui.layout, id, point) }
 
   report
 }
@@ -620,12 +620,12 @@ pub fn gets_to_sleep(edit ui: Ui<Int>, calls: [Call], frame_count: Size) -> Repo
   }
 
   _ = run(edit ui, [], calls)
-  spec settled = ui.shown
+  spec settled = ui.layout
   second = run(edit ui, [], calls)
-  proof find_alike(settled, ui.shown, controls_of(calls), second.turned)
-  spec again = ui.shown
+  proof find_alike(settled, ui.layout, controls_of(calls), second.turned)
+  spec again = ui.layout
   third = run(edit ui, [], calls)
-  proof find_alike(again, ui.shown, controls_of(calls), third.turned)
+  proof find_alike(again, ui.layout, controls_of(calls), third.turned)
   third.report
 }
 

@@ -76,7 +76,7 @@ fn Axis.fitted(
 }
 
 // Applies the wheels one by one, all by the same layout, and returns what no region used.
-pub fn turn_wheels(edit scrolls: Memory<Scroll>, wheels: [Wheel], shown: Layout) -> Offset {
+pub fn turn_wheels(edit scrolls: Memory<Scroll>, wheels: [Wheel], previous: Layout) -> Offset {
   claim if wheels.size == 0 { identical(scrolls, old scrolls) }
   claim total_x(scrolls) + result.x == total_x(old scrolls) + wheels.sum(it => it.distance.x)
   claim total_y(scrolls) + result.y == total_y(old scrolls) + wheels.sum(it => it.distance.y)
@@ -88,7 +88,7 @@ pub fn turn_wheels(edit scrolls: Memory<Scroll>, wheels: [Wheel], shown: Layout)
     invariant total_y(scrolls) + unused.y
       == total_y(old scrolls) + wheels[..at].sum(it => it.distance.y)
 
-    rest = turn_wheel(edit scrolls, wheel, shown)
+    rest = turn_wheel(edit scrolls, wheel, previous)
     unused = Offset { x: add(unused.x, rest.x), y: add(unused.y, rest.y) }
   }
 
@@ -100,19 +100,19 @@ fn add(total: Int, distance: Coordinate) -> Int {
 }
 
 // Offers a wheel to each region around the control on top, from the inside out.
-fn turn_wheel(edit scrolls: Memory<Scroll>, wheel: Wheel, shown: Layout) -> Distance {
+fn turn_wheel(edit scrolls: Memory<Scroll>, wheel: Wheel, previous: Layout) -> Distance {
   claim terminates
   claim total_x(scrolls) + result.x == total_x(old scrolls) + wheel.distance.x
   claim total_y(scrolls) + result.y == total_y(old scrolls) + wheel.distance.y
 
   point = wheel.cursor.position() else return wheel.distance
-  var rest = wheel.distance, next = shown.area_at(point)
+  var rest = wheel.distance, next = previous.area_at(point)
   while next is some(index) {
     decreases next else -1
     invariant total_x(scrolls) + rest.x == total_x(old scrolls) + wheel.distance.x
     invariant total_y(scrolls) + rest.y == total_y(old scrolls) + wheel.distance.y
 
-    area = shown.areas[index]
+    area = previous.areas[index]
     next = area.parent
     if area.kind is :region(_) and area.owner is some(id) {
       edit scroll = scrolls.place_of(id) else panic("the last frame's regions aren't retired yet")

@@ -94,7 +94,9 @@ pub data Report {
 // Everything that lasts from one frame to the next. State is the type of what controls remember.
 pub type Ui<State: Owned> {
   internal readonly pointer: Pointer,
-  internal readonly shown: Layout,
+
+  // Where the last frame put its controls. The next frame judges its input by this.
+  internal readonly layout: Layout,
   internal readonly memory: Memory<State>,
   internal readonly scrolls: Memory<Scroll>,
   internal readonly grace_frames: Size,
@@ -107,7 +109,7 @@ pub type Ui<State: Owned> {
 pub fn Ui.new(grace_frames: Size = 0) -> Ui<State> {
   Ui {
     pointer: Pointer.new(),
-    shown: Layout.new(),
+    layout: Layout.new(),
     memory: Memory.new(),
     scrolls: Memory.new(),
     grace_frames,
@@ -123,10 +125,10 @@ pub fn Ui.remembered(self, id: Id) -> read State? { @memory.get(id) }
 pub fn Ui.frame(edit self, events: [Event], declare: fn(edit Frame<State>)) -> Report {
   // A control that this frame didn't declare doesn't hold the pointer.
   claim result.holder == @holder()
-  claim if @holder() is some(id) { @shown.has(id) }
+  claim if @holder() is some(id) { @layout.has(id) }
 
-  signals = @pointer.begin_frame(events, @shown)
-  unused_wheel = turn_wheels(edit @scrolls, signals.wheels, @shown)
+  signals = @pointer.begin_frame(events, @layout)
+  unused_wheel = turn_wheels(edit @scrolls, signals.wheels, @layout)
   var frame = Frame<State> {
     signals,
     memory: replace(edit @memory, Memory.new()),
@@ -139,11 +141,11 @@ pub fn Ui.frame(edit self, events: [Event], declare: fn(edit Frame<State>)) -> R
   @memory.end_frame(@grace_frames)
   @scrolls = take frame.scrolls
   @scrolls.end_frame(@grace_frames)
-  @shown = take frame.layout
-  @pointer.end_frame(@shown)
+  @layout = take frame.layout
+  @pointer.end_frame(@layout)
 
   Report {
-    needs_frame: frame.wants_another or @pointer.needs_frame(@shown),
+    needs_frame: frame.wants_another or @pointer.needs_frame(@layout),
     hovered: @pointer.hovered,
     holder: @pointer.holder(),
     duplicates: frame.duplicates,
@@ -325,7 +327,7 @@ pub spec fn Ui.is_at_rest(self) -> Bool { @pointer.is_at_rest() }
 
 // The next frame would give a press at this point to this control.
 pub spec fn Ui.is_offering(self, id: Id, point: Point) -> Bool {
-  @pointer.may_press() and @shown.control_at(point) == id
+  @pointer.may_press() and @layout.control_at(point) == id
 }
 
 pub spec fn Frame.remembered<State: Owned + Copy>(self, id: Id) -> State? { @memory.get(id) }

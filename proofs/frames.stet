@@ -1,6 +1,8 @@
 // Runs a frame that makes any calls, in scopes and regions of any depth, and proves what it tells
 // them. The rules in proved.stet are about frames that are run this way.
-import ./overlaps { Inside, Placed, has_offset, limit_of, shows, shows_offsets, stores_offsets }
+import ./overlaps {
+  Inside, Placed, has_offset, limit_of, is_layout_of, shows_offsets, stores_offsets,
+}
 import ./strokes { spins_of }
 import ../layout { Area, Layout }
 import ../memory { Memory }
@@ -110,7 +112,7 @@ pub fn Outcome.drag_of(self, id: Id) -> Drag? {
 
 // Runs a frame. Its claims say all that the rules need, so that their proofs needn't look inside.
 pub fn run(edit ui: Ui<Int>, events: [Event], calls: [Call]) -> Outcome {
-  spec play = (old ui).pointer.next_play(events, old ui.shown)
+  spec play = (old ui).pointer.next_play(events, old ui.layout)
   spec told = if play.activity is some(it) and declares(calls, it.id) { some(it) } else { none }
 
   claim ui.pointer.received() == (old ui).pointer.received() + events
@@ -122,11 +124,11 @@ pub fn run(edit ui: Ui<Int>, events: [Event], calls: [Call]) -> Outcome {
     result.drag_of(id) == if told?.id == id { told?.drag } else { none }
   }
 
-  claim shows(ui.shown, controls_of(calls))
-  claim every id: Id { ui.shown.has(id) == declares(calls, id) }
-  claim shows_offsets(ui.shown, controls_of(calls), result.turned)
-  claim shows_offsets(ui.shown, controls_of(calls), ui.scrolls)
-  claim stores_offsets(ui.shown, controls_of(calls), result.turned, ui.scrolls)
+  claim is_layout_of(ui.layout, controls_of(calls))
+  claim every id: Id { ui.layout.has(id) == declares(calls, id) }
+  claim shows_offsets(ui.layout, controls_of(calls), result.turned)
+  claim shows_offsets(ui.layout, controls_of(calls), ui.scrolls)
+  claim stores_offsets(ui.layout, controls_of(calls), result.turned, ui.scrolls)
   claim if play.wheel_count == 0 { identical(result.turned, old ui.scrolls) }
 
   spec played = (old ui).pointer.wheels_played()
@@ -136,7 +138,7 @@ pub fn run(edit ui: Ui<Int>, events: [Event], calls: [Call]) -> Outcome {
   claim total_y(result.turned) + result.report.unused_wheel.y
     == total_y(old ui.scrolls) + spins.sum(it => it.distance.y)
 
-  spec under = control_under(result.pointer, old ui.shown)
+  spec under = control_under(result.pointer, old ui.layout)
   claim result.report.hovered == hover_of(under, play.is_down, play.hold?.id)
   claim result.report.hovered == ui.pointer.hovered
   claim result.answers.hovered
@@ -159,14 +161,14 @@ pub fn run(edit ui: Ui<Int>, events: [Event], calls: [Call]) -> Outcome {
       or ui.pointer.hold != play.hold
       or result.report.hovered != old ui.pointer.hovered
       or result.report.hovered
-        != hover_of(control_under(result.pointer, ui.shown), play.is_down, ui.holder()))
+        != hover_of(control_under(result.pointer, ui.layout), play.is_down, ui.holder()))
 
   var pointer: Point? = none, turned = Memory<Scroll>.new(), answers = Answers {}
   report = ui.frame(events, (edit frame) => {
     pointer = frame.pointer()
     turned = frame.scrolls
     spec start = frame
-    prove is_scrolled(start, [], turned) and shows(start.layout, [])
+    prove is_scrolled(start, [], turned) and is_layout_of(start.layout, [])
     make_calls(edit frame, calls, turned, edit answers)
     prove is_scrolled(frame, controls_of(calls), turned)
     proof keeps_offsets(frame, controls_of(calls), turned)
@@ -251,7 +253,7 @@ spec fn has_placed(before: Layout, after: Layout, added: [Placed]) -> Bool {
   after.areas.size == before.areas.size + added.size
     and before.areas.is_prefix_of(after.areas)
     and every earlier: List<Placed> {
-      if shows(before, earlier) { shows(after, earlier + added) }
+      if is_layout_of(before, earlier) { is_layout_of(after, earlier + added) }
     }
 }
 

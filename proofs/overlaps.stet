@@ -143,7 +143,7 @@ spec fn is_first(controls: [Placed], index: Int, id: Id) -> Bool {
 }
 
 // The layout has these declarations, and no others. Only the first with an identity owns its area.
-pub spec fn shows(layout: Layout, controls: [Placed]) -> Bool {
+pub spec fn is_layout_of(layout: Layout, controls: [Placed]) -> Bool {
   opaque
 
   layout.areas.size == controls.size
@@ -277,7 +277,7 @@ pub spec fn limit_of(viewport: Int, content: Int) -> Int {
 
 // Frames that declare the same controls from the same offsets have the same one on top.
 pub proof fn find_alike(one: Layout, other: Layout, controls: [Placed], stored: Memory<Scroll>) {
-  require shows(one, controls) and shows(other, controls)
+  require is_layout_of(one, controls) and is_layout_of(other, controls)
 
   claim if shows_offsets(one, controls, stored) and shows_offsets(other, controls, stored) {
     one.areas == other.areas
