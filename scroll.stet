@@ -13,23 +13,43 @@ pub data Axis { offset: Length = 0, limit: Length = 0 } where offset <= limit
 // The limits are those of the region's latest declaration.
 pub data Scroll { x: Axis = Axis {}, y: Axis = Axis {} }
 
-// A step that's larger than the viewport counts as none, since its stops would skip some content.
-pub fn step_that_counts(step: Extent, viewport: Viewport) -> Extent {
-  Extent {
-    width: if step.width <= viewport.width { step.width } else { 1 },
-    height: if step.height <= viewport.height { step.height } else { 1 },
+// Brings the offset within a new declaration's limits, or replaces it by the stop for a jump.
+// Returns where the region is shown, which isn't stored, so that wheels of less than a step add up.
+pub fn Scroll.declare(
+  edit self,
+  viewport: Viewport,
+  content: Extent,
+  jump_to: Offset?,
+  step: Extent,
+) -> RegionOffset {
+  // The next wheels stop at these, so they can't move what this declaration would take back.
+  claim @x.limit == limit_of(viewport.width, content.width)
+  claim @y.limit == limit_of(viewport.height, content.height)
+
+  Offset {
+    x: @x.declare(viewport.width, content.width, jump_to?.x, step.width),
+    y: @y.declare(viewport.height, content.height, jump_to?.y, step.height),
   }
 }
 
-// The point of the content that's shown at the viewport's corner. This leaves the offset as it is,
-// so that wheels of less than a step add up.
-pub fn Scroll.shown(self, step: Extent) -> RegionOffset {
-  Offset { x: @x.shown(step.width), y: @y.shown(step.height) }
+fn Axis.declare(
+  edit self,
+  viewport: Coordinate,
+  content: Coordinate,
+  jump_to: Int?,
+  declared_step: Coordinate,
+) -> Length {
+  // A step that's larger than the viewport counts as none, since its stops would skip some content.
+  step = if declared_step <= viewport { declared_step } else { 1 }
+  limit = max(content - max(viewport, 0), 0)
+  self = Axis { offset: (jump_to else @offset).clamp(0, limit), limit }
+  if jump_to is not none { @offset = @stop_below(step) }
+  @nearest_stop(step)
 }
 
-// The nearest stop, so that a brush of the wheel moves a region neither way. A tie goes to the
+// Showing this one means that a brush of the wheel moves a region neither way. A tie goes to the
 // lower.
-fn Axis.shown(self, step: Coordinate) -> Length {
+fn Axis.nearest_stop(self, step: Coordinate) -> Length {
   claim result == stop_of(@offset, @limit, step)
 
   if step <= 1 { return @offset }
@@ -43,36 +63,6 @@ fn Axis.stop_below(self, step: Coordinate) -> Length {
   claim result == stop_below_of(@offset, @limit, step)
 
   if step <= 1 or @offset == @limit { @offset } else { @offset - @offset % step }
-}
-
-// Brings the offset within a new declaration's limits, or replaces it by the stop for a jump.
-pub fn Scroll.fitted(
-  self,
-  viewport: Viewport,
-  content: Extent,
-  jump_to: Offset?,
-  step: Extent,
-) -> Scroll {
-  // The next wheels stop at these, so they can't move what this declaration would take back.
-  claim result.x.limit == limit_of(viewport.width, content.width)
-  claim result.y.limit == limit_of(viewport.height, content.height)
-
-  Scroll {
-    x: @x.fitted(viewport.width, content.width, jump_to?.x, step.width),
-    y: @y.fitted(viewport.height, content.height, jump_to?.y, step.height),
-  }
-}
-
-fn Axis.fitted(
-  self,
-  viewport: Coordinate,
-  content: Coordinate,
-  jump_to: Int?,
-  step: Coordinate,
-) -> Axis {
-  limit = max(content - max(viewport, 0), 0)
-  wanted = Axis { offset: (jump_to else @offset).clamp(0, limit), limit }
-  if jump_to is none { wanted } else { Axis { offset: wanted.stop_below(step), limit } }
 }
 
 // Applies the wheels one by one, all by the same layout, and returns what no region used.

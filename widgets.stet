@@ -13,7 +13,7 @@ import ./input
 import ./layout { Kind, Layout, stays_in_range }
 import ./memory { Memory }
 import ./pointer { Pointer, Signals }
-import ./scroll { Scroll, step_that_counts, turn_wheels }
+import ./scroll { Scroll, turn_wheels }
 
 pub type Coordinate = geometry.Coordinate
 pub type Distance = geometry.Distance
@@ -260,13 +260,14 @@ fn Frame.open_region(
 ) -> View {
   id = @id(name)
   offset = if @layout.has(id) {
+    // A duplicate mustn't move the offset that's stored under its name. But if the first with that
+    // name is a plain control, nothing else keeps it in use, and the clash would cost a region its
+    // place.
     @scrolls.touch(id)
     Offset { x: 0, y: 0 }
   } else {
     edit scroll = @scrolls.remember(id, Scroll {})
-    counted = step_that_counts(step, viewport)
-    scroll = scroll.fitted(viewport, content, jump_to, counted)
-    scroll.shown(counted)
+    scroll.declare(viewport, content, jump_to, step)
   }
 
   interaction = @add_area(id, viewport, layer, :region(offset))
