@@ -107,7 +107,7 @@ pub fn Layout.area_at(self, point: Point) -> Size? {
 // The highest layer is on top, and within a layer the latest declaration, since it's drawn last.
 fn find_top(areas: [Area], parent: Size?, point: Point) -> Size? {
   claim match result {
-    some(index) => is_on_top(areas, parent, index, point)
+    some(index) => is_highest_under(areas, parent, index, point)
     none => every area in areas { not area.is_under(parent, point) }
   }
 
@@ -126,7 +126,7 @@ fn Area.is_under(self, parent: Size?, point: Point) -> Bool {
 }
 
 // Whether this area contains the point, and every neighbor that does is beneath it.
-spec fn is_on_top(areas: [Area], parent: Size?, top: Int, point: Point) -> Bool {
+spec fn is_highest_under(areas: [Area], parent: Size?, top: Int, point: Point) -> Bool {
   0 <= top < areas.size and areas[top].is_under(parent, point) and every index, other in areas {
     if other.is_under(parent, point) {
       other.layer < areas[top].layer or (other.layer == areas[top].layer and index <= top)

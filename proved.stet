@@ -1,14 +1,14 @@
 // Rules about several calls, each stated on a function that makes those calls. This file is only
 // here for its proofs, and the package's users can't import it.
 import ./layout { Layout }
+import ./proofs/declarations { Placed, is_layout_of }
 import ./proofs/frames {
   Call, Control, Outcome, Scope, Turn, acts_of, controls_of, count_controls, count_scopes, declares,
   has_request, run, stored,
 }
-import ./proofs/overlaps {
-  Placed, find_alike, finds_the_top, is_on_top, is_top, is_visible, kept_offset, reached_is_visible,
-  is_nearest, limit_of, is_layout_of, shows_offsets, step_of, stores_offsets,
-}
+import ./proofs/offsets { find_alike, kept_offset, shows_offsets, step_of, stores_offsets }
+import ./proofs/overlaps { finds_the_top, is_on_top, is_top, is_visible, reached_is_visible }
+import ./proofs/stops { is_nearest, limit_of }
 import ./proofs/strokes {
   Stroke, Ending, position_of, spins_ahead_of, spins_of, spins_stay_put, stays_put, strokes_of,
 }
@@ -382,7 +382,7 @@ pub fn whole_drag(edit ui: Ui<Int>, id: Id, first: Turn, later: [Turn]) -> Drag?
     and result is some(it)
     and it.origin == stroke.origin
     and (it.position == stroke.point or plays_wheels(old ui, first, later))
-    and leads(it.step, stroke.origin, it.position)
+    and is_way_between(it.step, stroke.origin, it.position)
 
   spec number = ui.pointer.finished()
   var whole = try run(edit ui, first.events, first.calls).drag_of(id)
@@ -398,7 +398,7 @@ pub fn whole_drag(edit ui: Ui<Int>, id: Id, first: Turn, later: [Turn]) -> Drag?
       and stroke.origin == whole.origin
       and (at == 0 or stroke.point == whole.position or plays_wheels(old ui, first, later[..at]))
     invariant ui.pointer.wheels_played() == wheels_played(old ui, first, later[..at])
-    invariant leads(whole.step, whole.origin, whole.position)
+    invariant is_way_between(whole.step, whole.origin, whole.position)
 
     proof stays_put(ui.pointer.received(), turn.events, number)
     prove ui.pointer.received() + turn.events
@@ -415,7 +415,7 @@ pub fn whole_drag(edit ui: Ui<Int>, id: Id, first: Turn, later: [Turn]) -> Drag?
   whole
 }
 
-spec fn leads(step: Offset, from: Point, to: Point) -> Bool {
+spec fn is_way_between(step: Offset, from: Point, to: Point) -> Bool {
   from.x + step.x == to.x and from.y + step.y == to.y
 }
 

@@ -4,7 +4,7 @@ import ./geometry { Coordinate, Distance, Extent, Offset, RegionOffset, Viewport
 import ./input { Wheel }
 import ./layout { Layout }
 import ./memory { Memory }
-import ./proofs/overlaps { limit_of, stop_below_of, stop_of }
+import ./proofs/stops { limit_of, stop_below_of, stop_of }
 
 type Length = Int where 0 <= it <= 0x7fff_ffff
 

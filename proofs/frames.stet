@@ -1,8 +1,7 @@
 // Runs a frame that makes any calls, in scopes and regions of any depth, and proves what it tells
 // them. The rules in proved.stet are about frames that are run this way.
-import ./overlaps {
-  Inside, Placed, has_offset, limit_of, is_layout_of, shows_offsets, stores_offsets,
-}
+import ./declarations { Inside, Placed, is_layout_of }
+import ./offsets { shows_offsets, stores_offsets }
 import ./strokes { spins_of }
 import ../layout { Area, Layout }
 import ../memory { Memory }

@@ -1,6 +1,7 @@
 // What a region is told, and so what its caller draws, is what the layout goes by.
+import ./declarations { Inside }
 import ./frames { Call }
-import ./overlaps { Inside, corner_of, is_visible, stays_in_place }
+import ./overlaps { corner_of, is_visible, stays_in_place }
 import ../clip { Clip }
 import ../layout { Area }
 import ../widgets { Frame, Point, View }
