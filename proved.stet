@@ -6,9 +6,9 @@ import ./proofs/frames {
   Call, Control, Outcome, Scope, Turn, acts_of, controls_of, count_controls, count_scopes, declares,
   has_request, run, stored,
 }
-import ./proofs/offsets { find_alike, kept_offset, shows_offsets, step_of, stores_offsets }
+import ./proofs/offsets { find_alike, kept_offset, shows_offsets, stores_offsets }
 import ./proofs/overlaps { finds_the_top, is_on_top, is_top, is_visible, reached_is_visible }
-import ./proofs/stops { is_nearest, limit_of }
+import ./proofs/stops { limit_of, stops_of }
 import ./proofs/strokes {
   Stroke, Ending, position_of, spins_ahead_of, spins_of, spins_stay_put, stays_put, strokes_of,
 }
@@ -456,9 +456,10 @@ pub fn offsets_shown(edit ui: Ui<Int>, turn: Turn) -> Outcome {
   claim stores_offsets(ui.layout, controls, result.turned, ui.scrolls)
   claim every index, it in controls {
     if it.inside is some(inside) {
+      (x, y) = stops_of(it.rect, inside)
       ui.layout.areas[index].kind is :region(offset)
-        and 0 <= offset.x <= limit_of(it.rect.width, inside.content.width)
-        and 0 <= offset.y <= limit_of(it.rect.height, inside.content.height)
+        and 0 <= offset.x <= x.limit
+        and 0 <= offset.y <= y.limit
     }
   }
 
@@ -472,15 +473,13 @@ pub fn whole_rows(edit ui: Ui<Int>, turn: Turn) -> Outcome {
   claim every index, it in controls_of(turn.calls) {
     if it.inside is some(inside) {
       area = ui.layout.areas[index]
-      limit_x = limit_of(it.rect.width, inside.content.width)
-      limit_y = limit_of(it.rect.height, inside.content.height)
-      step = step_of(it.rect, inside)
+      (x, y) = stops_of(it.rect, inside)
       area.kind is :region(shown)
-        and cuts_no_row(shown.x, limit_x, step.x)
-        and cuts_no_row(shown.y, limit_y, step.y)
+        and cuts_no_row(shown.x, x.limit, x.step)
+        and cuts_no_row(shown.y, y.limit, y.step)
         and if area.owner is some(id) {
           kept = kept_offset(it.rect, inside, result.turned.get(id))
-          keeps_up(shown.x, kept.x, limit_x, step.x) and keeps_up(shown.y, kept.y, limit_y, step.y)
+          keeps_up(shown.x, kept.x, x.limit, x.step) and keeps_up(shown.y, kept.y, y.limit, y.step)
         }
     }
   }
@@ -505,13 +504,11 @@ pub fn nearest_stop(edit ui: Ui<Int>, turn: Turn) -> Outcome {
   claim every index, it in controls_of(turn.calls) {
     area = ui.layout.areas[index]
     if it.inside is some(inside) and area.owner is some(id) {
-      limit_x = limit_of(it.rect.width, inside.content.width)
-      limit_y = limit_of(it.rect.height, inside.content.height)
-      step = step_of(it.rect, inside)
+      (x, y) = stops_of(it.rect, inside)
       area.kind is :region(shown)
         and ui.scrolls.get(id) is some(kept)
-        and is_nearest(shown.x, kept.x.offset, limit_x, step.x)
-        and is_nearest(shown.y, kept.y.offset, limit_y, step.y)
+        and x.is_nearest(shown.x, kept.x.offset)
+        and y.is_nearest(shown.y, kept.y.offset)
     }
   }
 

@@ -4,7 +4,7 @@ import ./geometry { Coordinate, Distance, Extent, Offset, RegionOffset, Viewport
 import ./input { Wheel }
 import ./layout { Layout }
 import ./memory { Memory }
-import ./proofs/stops { limit_of, stop_below_of, stop_of }
+import ./proofs/stops { Stops, limit_of }
 
 type Length = Int where 0 <= it <= 0x7fff_ffff
 
@@ -50,7 +50,7 @@ fn Axis.declare(
 // Showing this one means that a brush of the wheel moves a region neither way. A tie goes to the
 // lower.
 fn Axis.nearest_stop(self, step: Coordinate) -> Length {
-  claim result == stop_of(@offset, @limit, step)
+  claim result == Stops { limit: @limit, step }.nearest(@offset)
 
   if step <= 1 { return @offset }
   below = @stop_below(step)
@@ -60,7 +60,7 @@ fn Axis.nearest_stop(self, step: Coordinate) -> Length {
 
 // The stop at or below the offset. The limit is one too, or the last row might never be seen whole.
 fn Axis.stop_below(self, step: Coordinate) -> Length {
-  claim result == stop_below_of(@offset, @limit, step)
+  claim result == Stops { limit: @limit, step }.at_or_below(@offset)
 
   if step <= 1 or @offset == @limit { @offset } else { @offset - @offset % step }
 }

@@ -1,6 +1,6 @@
 // Which offset each of a frame's regions keeps, after any jump, and where it's shown.
 import ./declarations { Inside, Placed, is_layout_of }
-import ./stops { limit_of, stop_below_of, stop_of }
+import ./stops { Stops, stops_of }
 import ../geometry { Offset, Point, Rect }
 import ../layout { Area, Layout }
 import ../memory { Memory }
@@ -14,40 +14,29 @@ pub spec fn shows_offsets(layout: Layout, controls: [Placed], stored: Memory<Scr
     and every index, it in controls { has_offset(layout.areas[index], it.inside, stored) }
 }
 
-pub spec fn has_offset(area: Area, declared: Inside?, stored: Memory<Scroll>) -> Bool {
+spec fn has_offset(area: Area, declared: Inside?, stored: Memory<Scroll>) -> Bool {
   inside = declared else return area.kind is :control
   :region(offset) = area.kind else return false
   id = area.owner else return offset.x == 0 and offset.y == 0
   kept = kept_offset(area.rect, inside, stored.get(id))
-  step = step_of(area.rect, inside)
-  offset.x == stop_of(kept.x, limit_of(area.rect.width, inside.content.width), step.x)
-    and offset.y == stop_of(kept.y, limit_of(area.rect.height, inside.content.height), step.y)
+  (x, y) = stops_of(area.rect, inside)
+  offset.x == x.nearest(kept.x) and offset.y == y.nearest(kept.y)
 }
 
 // The offset that a region has once it's declared.
 pub spec fn kept_offset(viewport: Rect, inside: Inside, stored: Scroll?) -> Offset {
-  limit_x = limit_of(viewport.width, inside.content.width)
-  limit_y = limit_of(viewport.height, inside.content.height)
-  step = step_of(viewport, inside)
+  (x, y) = stops_of(viewport, inside)
   Offset {
-    x: kept_on_axis(stored?.x.offset else 0, inside.jump_to?.x, limit_x, step.x),
-    y: kept_on_axis(stored?.y.offset else 0, inside.jump_to?.y, limit_y, step.y),
+    x: kept_on_axis(stored?.x.offset else 0, inside.jump_to?.x, x),
+    y: kept_on_axis(stored?.y.offset else 0, inside.jump_to?.y, y),
   }
 }
 
 // A jump is brought within the limits and then to a stop. A stored offset is only brought within
 // them.
-spec fn kept_on_axis(stored: Int, jump_to: Int?, limit: Int, step: Int) -> Int {
-  wanted = jump_to else return min(max(stored, 0), limit)
-  stop_below_of(min(max(wanted, 0), limit), limit, step)
-}
-
-// The step that counts on each axis, or 1 for none.
-pub spec fn step_of(viewport: Rect, inside: Inside) -> Offset {
-  Offset {
-    x: if 1 < inside.step.width <= viewport.width { inside.step.width } else { 1 },
-    y: if 1 < inside.step.height <= viewport.height { inside.step.height } else { 1 },
-  }
+spec fn kept_on_axis(stored: Int, jump_to: Int?, stops: Stops) -> Int {
+  wanted = jump_to else return min(max(stored, 0), stops.limit)
+  stops.at_or_below(min(max(wanted, 0), stops.limit))
 }
 
 // Each region that isn't a duplicate has stored that offset, with any part of a step that it has.
@@ -63,7 +52,7 @@ pub spec fn stores_offsets(
     and every index, it in controls { has_stored(layout.areas[index], it.inside, before, after) }
 }
 
-pub spec fn has_stored(
+spec fn has_stored(
   area: Area,
   declared: Inside?,
   before: Memory<Scroll>,
