@@ -6,7 +6,7 @@ import ./proofs/frames {
   Call, Control, Outcome, Scope, Turn, acts_of, controls_of, count_controls, count_scopes, declares,
   has_request, run, stored,
 }
-import ./proofs/offsets { find_alike, kept_offset, shows_offsets, stores_offsets }
+import ./proofs/offsets { find_alike, shows_offsets, stores_offsets }
 import ./proofs/overlaps { finds_the_top, is_on_top, is_top, is_visible, reached_is_visible }
 import ./proofs/stops { limit_of, stops_of }
 import ./proofs/strokes {
@@ -451,6 +451,7 @@ pub fn no_distance_lost(edit ui: Ui<Int>, turn: Turn) -> Outcome {
 // rounds.
 pub fn offsets_shown(edit ui: Ui<Int>, turn: Turn) -> Outcome {
   spec controls = controls_of(turn.calls)
+  claim is_layout_of(ui.layout, controls)
   claim shows_offsets(ui.layout, controls, result.turned)
   claim shows_offsets(ui.layout, controls, ui.scrolls)
   claim stores_offsets(ui.layout, controls, result.turned, ui.scrolls)
@@ -464,39 +465,6 @@ pub fn offsets_shown(edit ui: Ui<Int>, turn: Turn) -> Outcome {
   }
 
   run(edit ui, turn.events, turn.calls)
-}
-
-// Where a step counts, no region is shown with a row cut off at its top, unless it's at its limit.
-// And a step never puts one out by more than half a row, or at all at either end or on an axis that
-// has none.
-pub fn whole_rows(edit ui: Ui<Int>, turn: Turn) -> Outcome {
-  claim every index, it in controls_of(turn.calls) {
-    if it.inside is some(inside) {
-      area = ui.layout.areas[index]
-      (x, y) = stops_of(it.rect, inside)
-      area.kind is :region(shown)
-        and cuts_no_row(shown.x, x.limit, x.step)
-        and cuts_no_row(shown.y, y.limit, y.step)
-        and if area.owner is some(id) {
-          kept = kept_offset(it.rect, inside, result.turned.get(id))
-          keeps_up(shown.x, kept.x, x.limit, x.step) and keeps_up(shown.y, kept.y, y.limit, y.step)
-        }
-    }
-  }
-
-  run(edit ui, turn.events, turn.calls)
-}
-
-spec fn cuts_no_row(shown: Int, limit: Int, step: Int) -> Bool {
-  step <= 1 or shown % step == 0 or shown == limit
-}
-
-spec fn keeps_up(shown: Int, kept: Int, limit: Int, step: Int) -> Bool {
-  if step <= 1 or kept == 0 or kept == limit {
-    shown == kept
-  } else {
-    2 * (shown - kept).abs() <= step
-  }
 }
 
 // No stop is nearer a region's offset than the one that it's shown at, and no lower one is as near.

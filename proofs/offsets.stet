@@ -24,7 +24,7 @@ spec fn has_offset(area: Area, declared: Inside?, stored: Memory<Scroll>) -> Boo
 }
 
 // The offset that a region has once it's declared.
-pub spec fn kept_offset(viewport: Rect, inside: Inside, stored: Scroll?) -> Offset {
+spec fn kept_offset(viewport: Rect, inside: Inside, stored: Scroll?) -> Offset {
   (x, y) = stops_of(viewport, inside)
   Offset {
     x: kept_on_axis(stored?.x.offset else 0, inside.jump_to?.x, x),
