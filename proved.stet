@@ -1,5 +1,8 @@
 // Rules about several calls, each stated on a function that makes those calls. This file is only
 // here for its proofs, and the package's users can't import it.
+//
+// The sections have the headings of "What's proved" in README.md, in the same order. Two have no
+// section: Identities is claimed in id.stet, and Panics by the `must` line of widgets.stet.
 import ./layout { Layout }
 import ./proofs/declarations { Placed, is_layout_of }
 import ./proofs/frames {
@@ -15,6 +18,8 @@ import ./proofs/strokes {
 import ./proofs/views { Drawn, are_true, draw }
 import ./scroll { total_x, total_y }
 import ./widgets { Drag, Duplicate, Event, Frame, Id, Offset, Point, Rect, Report, Ui }
+
+// ---- Holds ----
 
 // Whatever a frame declares, at most one control has the pointer, and at most one is hovered.
 pub fn one_at_a_time(edit ui: Ui<Int>, turn: Turn) -> Outcome {
@@ -47,6 +52,9 @@ pub fn life_of_a_hold(edit ui: Ui<Int>, turn: Turn, id: Id) -> Outcome {
   run(edit ui, turn.events, turn.calls)
 }
 
+// ---- Overlaps ----
+// A rectangle's edges are claimed on `Rect.contains`, in geometry.stet.
+
 // After a frame, the pointer finds a control just where that frame's declarations put it on top.
 pub fn control_after(edit ui: Ui<Int>, turn: Turn, point: Point) -> Id? {
   claim is_layout_of(ui.layout, controls_of(turn.calls))
@@ -72,6 +80,8 @@ pub fn only_the_top(edit ui: Ui<Int>, turn: Turn, id: Id) -> Outcome {
 
   run(edit ui, turn.events, turn.calls)
 }
+
+// ---- Clipping ----
 
 // No part of a control that a region hides is hovered or pressed, by the previous frame's layout.
 pub fn nothing_hidden(edit ui: Ui<Int>, turn: Turn, id: Id) -> Outcome {
@@ -109,6 +119,143 @@ pub fn views_drawn(edit ui: Ui<Int>, turn: Turn) -> List<Drawn> {
   views
 }
 
+// ---- Offsets ----
+
+// A frame shows each region at the stop for where its own wheels left it, or where it jumps to, and
+// never beyond its limits. The next frame's wheels go on from that offset, which only a jump
+// rounds.
+pub fn offsets_shown(edit ui: Ui<Int>, turn: Turn) -> Outcome {
+  spec controls = controls_of(turn.calls)
+  claim is_layout_of(ui.layout, controls)
+  claim shows_offsets(ui.layout, controls, result.turned)
+  claim shows_offsets(ui.layout, controls, ui.scrolls)
+  claim stores_offsets(ui.layout, controls, result.turned, ui.scrolls)
+  claim every index, it in controls {
+    if it.inside is some(inside) {
+      (x, y) = stops_of(it.rect, inside)
+      ui.layout.areas[index].kind is :region(offset)
+        and 0 <= offset.x <= x.limit
+        and 0 <= offset.y <= y.limit
+    }
+  }
+
+  run(edit ui, turn.events, turn.calls)
+}
+
+// ---- Steps ----
+
+// No stop is nearer a region's offset than the one that it's shown at, and no lower one is as near.
+pub fn nearest_stop(edit ui: Ui<Int>, turn: Turn) -> Outcome {
+  claim every index, it in controls_of(turn.calls) {
+    area = ui.layout.areas[index]
+    if it.inside is some(inside) and area.owner is some(id) {
+      (x, y) = stops_of(it.rect, inside)
+      area.kind is :region(shown)
+        and ui.scrolls.get(id) is some(kept)
+        and x.is_nearest(shown.x, kept.x.offset)
+        and y.is_nearest(shown.y, kept.y.offset)
+    }
+  }
+
+  run(edit ui, turn.events, turn.calls)
+}
+
+// A region that jumps keeps just the offset that it's shown at. So no later frame can tell that
+// jump from any other that was shown there.
+pub fn nothing_left_behind(edit ui: Ui<Int>, turn: Turn) -> Outcome {
+  claim every index, it in controls_of(turn.calls) {
+    area = ui.layout.areas[index]
+    if it.inside?.jump_to is not none and area.owner is some(id) {
+      area.kind is :region(shown)
+        and ui.scrolls.get(id) is some(kept)
+        and kept.x.offset == shown.x
+        and kept.y.offset == shown.y
+    }
+  }
+
+  run(edit ui, turn.events, turn.calls)
+}
+
+// Whatever a region's step, each point of its content has an offset that puts it in the viewport:
+// the one that would center it, or come closest to that within the limits.
+pub fn nothing_out_of_reach(edit ui: Ui<Int>, turn: Turn, point: Point) -> Outcome {
+  claim every index, it in controls_of(turn.calls) {
+    area = ui.layout.areas[index]
+    if it.inside is some(inside) and area.owner is some(id) {
+      area.kind is :region(shown)
+        and ui.scrolls.get(id) is some(kept)
+        and shows_if_centered(point.x, shown.x, kept.x.offset, it.rect.width, inside.content.width)
+        and shows_if_centered(
+          point.y, shown.y, kept.y.offset, it.rect.height, inside.content.height,
+        )
+    }
+  }
+
+  run(edit ui, turn.events, turn.calls)
+}
+
+spec fn shows_if_centered(place: Int, shown: Int, kept: Int, viewport: Int, content: Int) -> Bool {
+  if viewport <= 0 or not 0 <= place < content { return true }
+  centered = min(max(place - (viewport - 1) / 2, 0), limit_of(viewport, content))
+  kept != centered or shown <= place < shown + viewport
+}
+
+// ---- Wheels ----
+
+// A frame plays all the wheels up to the next press or ending, unless they have to wait for a
+// layout. What those move regions by, plus what's reported unused, is the distance that they
+// brought.
+pub fn no_distance_lost(edit ui: Ui<Int>, turn: Turn) -> Outcome {
+  spec start = (old ui).pointer.wheels_played()
+  spec count = if (old ui).pointer.may_press() {
+    (old ui).pointer.wheels_due(turn.events)
+  } else {
+    0
+  }
+
+  spec spins = spins_of((old ui).pointer.received() + turn.events)[start..start + count]
+  spec unused = result.report.unused_wheel
+  claim ui.pointer.wheels_played() == start + count
+  claim total_x(result.turned) - total_x(old ui.scrolls) + unused.x
+    == spins.sum(it => it.distance.x)
+  claim total_y(result.turned) - total_y(old ui.scrolls) + unused.y
+    == spins.sum(it => it.distance.y)
+  claim if count == 0 {
+    identical(result.turned, old ui.scrolls)
+  } else {
+    result.report.needs_frame
+  }
+
+  run(edit ui, turn.events, turn.calls)
+}
+
+// When a press is acted on, earlier frames have played every wheel that arrived before it, and no
+// frame has played a later one. `early` and `late` are all the events on either side of that press.
+pub fn press_among_wheels(
+  edit ui: Ui<Int>,
+  turn: Turn,
+  early: [Event],
+  point: Point,
+  late: [Event],
+) -> Outcome {
+  proved require ui.pointer.received() + turn.events == early + [Event.press(point)] + late
+  proved require early.count(event => event is :press(_)) == ui.pointer.finished()
+  claim if ui.pointer.is_down and not old ui.pointer.is_down {
+    (old ui).pointer.wheels_played() == early.count(event => event is :wheel(_))
+      and ui.pointer.wheels_played() == (old ui).pointer.wheels_played()
+      and result.pointer == point
+  }
+
+  spec number = ui.pointer.finished()
+  prove spins_ahead_of(early, 2 * number) == spins_of(early).size
+  proof spins_stay_put(early + [Event.press(point)], late, 2 * number)
+  proof stays_put(early + [Event.press(point)], late, number)
+  run(edit ui, turn.events, turn.calls)
+}
+
+// ---- The pointer ----
+// Its position in every kind of frame is claimed on `run`, in proofs/frames.stet.
+
 // A control that's pressed or released finds the pointer at that very point, whatever input has
 // arrived since. So it can use `frame.pointer()` to tell where it was clicked.
 pub fn pointer_of_a_click(edit ui: Ui<Int>, turn: Turn) -> Outcome {
@@ -122,111 +269,7 @@ pub fn pointer_of_a_click(edit ui: Ui<Int>, turn: Turn) -> Outcome {
   run(edit ui, turn.events, turn.calls)
 }
 
-// A control or a scope is reported each time that a frame repeats it, and nothing else is.
-pub fn duplicates(edit ui: Ui<Int>, turn: Turn) -> List<Duplicate> {
-  spec acts = acts_of([], turn.calls)
-  claim every id: Id {
-    result.count_of(:control(id)) == max(count_controls(acts, id) - 1, 0)
-  }
-
-  claim every id: Id {
-    result.count_of(:scope(id)) == max(count_scopes(acts, id) - 1, 0)
-  }
-
-  run(edit ui, turn.events, turn.calls).report.duplicates
-}
-
-// A press and a release on a control that arrive together click that control once and no other,
-// wherever the next two frames put it and whatever else they declare.
-pub fn quick_click(
-  edit ui: Ui<Int>,
-  id: Id,
-  press: Point,
-  release: Point,
-  first: [Call],
-  second: [Call],
-) -> List<Id> {
-  proved require ui.is_at_rest() and ui.is_offering(id, press) and ui.is_offering(id, release)
-  proved require declares(first, id) and declares(second, id)
-  claim result == [id] and ui.is_at_rest()
-
-  early = run(edit ui, [:press(press), :release(release)], first)
-  if not early.report.needs_frame { return early.clicked() }
-  early.clicked() + run(edit ui, [], second).clicked()
-}
-
-// A new interface meets those conditions after one frame, so that rule isn't an empty one.
-pub fn first_click() -> List<Id> {
-  claim result.size == 1
-
-  button = Control { name: "ok", rect: Rect { x: 0, y: 0, width: 9, height: 9 }, layer: 0 }
-  calls: List<Call> = [:scope(Scope { name: "panel", calls: [:control(button)], does_fail: false })]
-  point = Point { x: 4, y: 4 }
-  var ui = Ui<Int>.new()
-  _ = ui.frame([], (edit frame) => frame.scope("panel", (edit inner) => {
-    inner.control(button.name, button.rect)
-  }))
-
-  quick_click(edit ui, Id.root().child("panel").child("ok"), point, point, calls, calls)
-}
-
-// After a click, nothing is clicked until there's another press.
-pub fn no_press(edit ui: Ui<Int>, event: Event?, calls: [Call]) -> List<Id> {
-  proved require ui.pointer.is_button_at_rest() and event is not some(:press(_))
-  claim result == [] and ui.pointer.is_button_at_rest()
-  claim if (old ui).is_at_rest() and event is not some(:wheel(_)) { ui.is_at_rest() }
-
-  run(edit ui, if event is some(it) { [it] } else { [] }, calls).clicked()
-}
-
-// A frame with these events would act on a press on this control. That press may have arrived long
-// before, behind any other input.
-spec fn is_pressed_next(ui: Ui<Int>, id: Id, events: [Event]) -> Bool {
-  not ui.pointer.is_down
-    and ui.pointer.wheels_due(events) <= 0
-    and ui.pointer.next_stroke(events) is some(it)
-    and ui.is_offering(id, it.origin)
-}
-
-// A press on an idle interface is one such press, so the rules that start from one aren't empty.
-pub proof fn idle_press_is_next(ui: Ui<Int>, id: Id, origin: Point, rest: [Event]) {
-  require ui.is_at_rest() and ui.is_offering(id, origin)
-
-  claim is_pressed_next(ui, id, [Event.press(origin)] + rest)
-
-  spins_stay_put(ui.pointer.received() + [Event.press(origin)], rest, 2 * ui.pointer.finished())
-  stays_put(ui.pointer.received() + [Event.press(origin)], rest, ui.pointer.finished())
-  prove ui.pointer.received() + ([Event.press(origin)] + rest)
-    == ui.pointer.received() + [Event.press(origin)] + rest
-}
-
-spec fn events_of(turns: [Turn]) -> [Event] { turns.flat_map(turn => turn.events) }
-
-// How many wheels are ahead of the next stroke's ending, once these turns have brought their
-// events.
-spec fn wheels_in_hold(ui: Ui<Int>, first: Turn, later: [Turn]) -> Int {
-  spins_ahead_of(
-    ui.pointer.received() + first.events + events_of(later),
-    2 * ui.pointer.finished() + 1,
-  )
-}
-
-// How many wheels have been played after the frame of that stroke's press, and these later ones.
-spec fn wheels_played(ui: Ui<Int>, first: Turn, later: [Turn]) -> Int {
-  if later.size == 0 { ui.pointer.wheels_played() } else { wheels_in_hold(ui, first, later) }
-}
-
-// The last of these frames goes to wheels, since some ahead of the ending haven't been played.
-spec fn plays_wheels(ui: Ui<Int>, first: Turn, later: [Turn]) -> Bool {
-  later.size > 0
-    and wheels_in_hold(ui, first, later) > wheels_played(ui, first, later[..later.size - 1])
-}
-
-// Otherwise it plays the ending, if that has arrived.
-spec fn ending_played(ui: Ui<Int>, first: Turn, later: [Turn]) -> Ending? {
-  if plays_wheels(ui, first, later) { return none }
-  ui.pointer.next_stroke(first.events + events_of(later))?.ending
-}
+// ---- One click ----
 
 // A press on a control that stays declared makes one click if it's released over that control, and
 // otherwise none, however many frames the hold lasts. The last is any frame up to that of its
@@ -278,6 +321,52 @@ pub fn any_click(edit ui: Ui<Int>, id: Id, first: Turn, later: [Turn]) -> (List<
 
   (clicked + run(edit ui, last.events, last.calls).clicked(), previous)
 }
+
+// A press and a release on a control that arrive together click that control once and no other,
+// wherever the next two frames put it and whatever else they declare.
+pub fn quick_click(
+  edit ui: Ui<Int>,
+  id: Id,
+  press: Point,
+  release: Point,
+  first: [Call],
+  second: [Call],
+) -> List<Id> {
+  proved require ui.is_at_rest() and ui.is_offering(id, press) and ui.is_offering(id, release)
+  proved require declares(first, id) and declares(second, id)
+  claim result == [id] and ui.is_at_rest()
+
+  early = run(edit ui, [:press(press), :release(release)], first)
+  if not early.report.needs_frame { return early.clicked() }
+  early.clicked() + run(edit ui, [], second).clicked()
+}
+
+// A new interface meets those conditions after one frame, so that rule isn't an empty one.
+pub fn first_click() -> List<Id> {
+  claim result.size == 1
+
+  button = Control { name: "ok", rect: Rect { x: 0, y: 0, width: 9, height: 9 }, layer: 0 }
+  calls: List<Call> = [:scope(Scope { name: "panel", calls: [:control(button)], does_fail: false })]
+  point = Point { x: 4, y: 4 }
+  var ui = Ui<Int>.new()
+  _ = ui.frame([], (edit frame) => frame.scope("panel", (edit inner) => {
+    inner.control(button.name, button.rect)
+  }))
+
+  quick_click(edit ui, Id.root().child("panel").child("ok"), point, point, calls, calls)
+}
+
+// After a click, nothing is clicked until there's another press.
+pub fn no_press(edit ui: Ui<Int>, event: Event?, calls: [Call]) -> List<Id> {
+  proved require ui.pointer.is_button_at_rest() and event is not some(:press(_))
+  claim result == [] and ui.pointer.is_button_at_rest()
+  claim if (old ui).is_at_rest() and event is not some(:wheel(_)) { ui.is_at_rest() }
+
+  run(edit ui, if event is some(it) { [it] } else { [] }, calls).clicked()
+}
+
+// ---- Bursts ----
+// That no change of the button is lost is claimed on `Ui`, in widgets.stet.
 
 // While the controls stay where they are, each press and release on one is a click on it, once and
 // in order, and nothing else is. The events may arrive in any batches, and after those this only
@@ -371,6 +460,8 @@ spec fn is_following(ui: Ui<Int>, strokes: [Stroke], layout: Layout) -> Bool {
     }
 }
 
+// ---- Drags ----
+
 // However a drag's events are split among frames, it gets to the last point that they report up to
 // its ending, and its steps add up to the way there. This returns it with the sum of those steps.
 // - If the last frame goes to wheels, the drag is only as far as those, until the next.
@@ -419,133 +510,8 @@ spec fn is_way_between(step: Offset, from: Point, to: Point) -> Bool {
   from.x + step.x == to.x and from.y + step.y == to.y
 }
 
-// A frame plays all the wheels up to the next press or ending, unless they have to wait for a
-// layout. What those move regions by, plus what's reported unused, is the distance that they
-// brought.
-pub fn no_distance_lost(edit ui: Ui<Int>, turn: Turn) -> Outcome {
-  spec start = (old ui).pointer.wheels_played()
-  spec count = if (old ui).pointer.may_press() {
-    (old ui).pointer.wheels_due(turn.events)
-  } else {
-    0
-  }
-
-  spec spins = spins_of((old ui).pointer.received() + turn.events)[start..start + count]
-  spec unused = result.report.unused_wheel
-  claim ui.pointer.wheels_played() == start + count
-  claim total_x(result.turned) - total_x(old ui.scrolls) + unused.x
-    == spins.sum(it => it.distance.x)
-  claim total_y(result.turned) - total_y(old ui.scrolls) + unused.y
-    == spins.sum(it => it.distance.y)
-  claim if count == 0 {
-    identical(result.turned, old ui.scrolls)
-  } else {
-    result.report.needs_frame
-  }
-
-  run(edit ui, turn.events, turn.calls)
-}
-
-// A frame shows each region at the stop for where its own wheels left it, or where it jumps to, and
-// never beyond its limits. The next frame's wheels go on from that offset, which only a jump
-// rounds.
-pub fn offsets_shown(edit ui: Ui<Int>, turn: Turn) -> Outcome {
-  spec controls = controls_of(turn.calls)
-  claim is_layout_of(ui.layout, controls)
-  claim shows_offsets(ui.layout, controls, result.turned)
-  claim shows_offsets(ui.layout, controls, ui.scrolls)
-  claim stores_offsets(ui.layout, controls, result.turned, ui.scrolls)
-  claim every index, it in controls {
-    if it.inside is some(inside) {
-      (x, y) = stops_of(it.rect, inside)
-      ui.layout.areas[index].kind is :region(offset)
-        and 0 <= offset.x <= x.limit
-        and 0 <= offset.y <= y.limit
-    }
-  }
-
-  run(edit ui, turn.events, turn.calls)
-}
-
-// No stop is nearer a region's offset than the one that it's shown at, and no lower one is as near.
-pub fn nearest_stop(edit ui: Ui<Int>, turn: Turn) -> Outcome {
-  claim every index, it in controls_of(turn.calls) {
-    area = ui.layout.areas[index]
-    if it.inside is some(inside) and area.owner is some(id) {
-      (x, y) = stops_of(it.rect, inside)
-      area.kind is :region(shown)
-        and ui.scrolls.get(id) is some(kept)
-        and x.is_nearest(shown.x, kept.x.offset)
-        and y.is_nearest(shown.y, kept.y.offset)
-    }
-  }
-
-  run(edit ui, turn.events, turn.calls)
-}
-
-// Whatever a region's step, each point of its content has an offset that puts it in the viewport:
-// the one that would center it, or come closest to that within the limits.
-pub fn nothing_out_of_reach(edit ui: Ui<Int>, turn: Turn, point: Point) -> Outcome {
-  claim every index, it in controls_of(turn.calls) {
-    area = ui.layout.areas[index]
-    if it.inside is some(inside) and area.owner is some(id) {
-      area.kind is :region(shown)
-        and ui.scrolls.get(id) is some(kept)
-        and shows_if_centered(point.x, shown.x, kept.x.offset, it.rect.width, inside.content.width)
-        and shows_if_centered(
-          point.y, shown.y, kept.y.offset, it.rect.height, inside.content.height,
-        )
-    }
-  }
-
-  run(edit ui, turn.events, turn.calls)
-}
-
-spec fn shows_if_centered(place: Int, shown: Int, kept: Int, viewport: Int, content: Int) -> Bool {
-  if viewport <= 0 or not 0 <= place < content { return true }
-  centered = min(max(place - (viewport - 1) / 2, 0), limit_of(viewport, content))
-  kept != centered or shown <= place < shown + viewport
-}
-
-// A region that jumps keeps just the offset that it's shown at. So no later frame can tell that
-// jump from any other that was shown there.
-pub fn nothing_left_behind(edit ui: Ui<Int>, turn: Turn) -> Outcome {
-  claim every index, it in controls_of(turn.calls) {
-    area = ui.layout.areas[index]
-    if it.inside?.jump_to is not none and area.owner is some(id) {
-      area.kind is :region(shown)
-        and ui.scrolls.get(id) is some(kept)
-        and kept.x.offset == shown.x
-        and kept.y.offset == shown.y
-    }
-  }
-
-  run(edit ui, turn.events, turn.calls)
-}
-
-// When a press is acted on, earlier frames have played every wheel that arrived before it, and no
-// frame has played a later one. `early` and `late` are all the events on either side of that press.
-pub fn press_among_wheels(
-  edit ui: Ui<Int>,
-  turn: Turn,
-  early: [Event],
-  point: Point,
-  late: [Event],
-) -> Outcome {
-  proved require ui.pointer.received() + turn.events == early + [Event.press(point)] + late
-  proved require early.count(event => event is :press(_)) == ui.pointer.finished()
-  claim if ui.pointer.is_down and not old ui.pointer.is_down {
-    (old ui).pointer.wheels_played() == early.count(event => event is :wheel(_))
-      and ui.pointer.wheels_played() == (old ui).pointer.wheels_played()
-      and result.pointer == point
-  }
-
-  spec number = ui.pointer.finished()
-  prove spins_ahead_of(early, 2 * number) == spins_of(early).size
-  proof spins_stay_put(early + [Event.press(point)], late, 2 * number)
-  proof stays_put(early + [Event.press(point)], late, number)
-  run(edit ui, turn.events, turn.calls)
-}
+// ---- Sleep ----
+// All the reasons for another frame are claimed on `run`, in proofs/frames.stet.
 
 // A frame that needs no other has shown all the input so far, and the hover that its own controls
 // call for.
@@ -610,6 +576,25 @@ spec fn frames_left(ui: Ui<Int>) -> Int {
     - if ui.pointer.is_down { 2 } else if ui.pointer.may_press() { 1 } else { 0 }
 }
 
+// ---- Duplicates ----
+// That a duplicate stays idle is claimed on `Frame.control`, in widgets.stet.
+
+// A control or a scope is reported each time that a frame repeats it, and nothing else is.
+pub fn duplicates(edit ui: Ui<Int>, turn: Turn) -> List<Duplicate> {
+  spec acts = acts_of([], turn.calls)
+  claim every id: Id {
+    result.count_of(:control(id)) == max(count_controls(acts, id) - 1, 0)
+  }
+
+  claim every id: Id {
+    result.count_of(:scope(id)) == max(count_scopes(acts, id) - 1, 0)
+  }
+
+  run(edit ui, turn.events, turn.calls).report.duplicates
+}
+
+// ---- State ----
+
 // Changing the state under one name changes no other state, so their order can't matter.
 pub fn remember(edit frame: Frame<Int>, name: Str, initial: Int, value: Int) -> Int {
   claim result == ((old frame).remembered(frame.id(name)) else initial)
@@ -650,4 +635,55 @@ spec fn unused_for(turns: [Turn], id: Id) -> Int {
   turn = turns.last() else return 0
   if stored(turn.calls, id) is not none or declares(turn.calls, id) { return 0 }
   unused_for(turns[..turns.size - 1], id) + 1
+}
+
+// ---- Terms that Holds, One click and Drags share ----
+
+// A frame with these events would act on a press on this control. That press may have arrived long
+// before, behind any other input.
+spec fn is_pressed_next(ui: Ui<Int>, id: Id, events: [Event]) -> Bool {
+  not ui.pointer.is_down
+    and ui.pointer.wheels_due(events) <= 0
+    and ui.pointer.next_stroke(events) is some(it)
+    and ui.is_offering(id, it.origin)
+}
+
+// A press on an idle interface is one such press, so the rules that start from one aren't empty.
+pub proof fn idle_press_is_next(ui: Ui<Int>, id: Id, origin: Point, rest: [Event]) {
+  require ui.is_at_rest() and ui.is_offering(id, origin)
+
+  claim is_pressed_next(ui, id, [Event.press(origin)] + rest)
+
+  spins_stay_put(ui.pointer.received() + [Event.press(origin)], rest, 2 * ui.pointer.finished())
+  stays_put(ui.pointer.received() + [Event.press(origin)], rest, ui.pointer.finished())
+  prove ui.pointer.received() + ([Event.press(origin)] + rest)
+    == ui.pointer.received() + [Event.press(origin)] + rest
+}
+
+spec fn events_of(turns: [Turn]) -> [Event] { turns.flat_map(turn => turn.events) }
+
+// How many wheels are ahead of the next stroke's ending, once these turns have brought their
+// events.
+spec fn wheels_in_hold(ui: Ui<Int>, first: Turn, later: [Turn]) -> Int {
+  spins_ahead_of(
+    ui.pointer.received() + first.events + events_of(later),
+    2 * ui.pointer.finished() + 1,
+  )
+}
+
+// How many wheels have been played after the frame of that stroke's press, and these later ones.
+spec fn wheels_played(ui: Ui<Int>, first: Turn, later: [Turn]) -> Int {
+  if later.size == 0 { ui.pointer.wheels_played() } else { wheels_in_hold(ui, first, later) }
+}
+
+// The last of these frames goes to wheels, since some ahead of the ending haven't been played.
+spec fn plays_wheels(ui: Ui<Int>, first: Turn, later: [Turn]) -> Bool {
+  later.size > 0
+    and wheels_in_hold(ui, first, later) > wheels_played(ui, first, later[..later.size - 1])
+}
+
+// Otherwise it plays the ending, if that has arrived.
+spec fn ending_played(ui: Ui<Int>, first: Turn, later: [Turn]) -> Ending? {
+  if plays_wheels(ui, first, later) { return none }
+  ui.pointer.next_stroke(first.events + events_of(later))?.ending
 }
