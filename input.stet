@@ -107,13 +107,18 @@ pub fn Queue.pop_wheels(edit self) -> List<Wheel> {
   wheels
 }
 
+// A wheel is next once every change before it has been taken. The queued changes are then just
+// those that came after it, so the two counts add up to all of them. In an i128 that can't
+// overflow.
 fn Queue.is_wheel_next(self) -> Bool {
   @wheels.first() is some(wheel) and i128(wheel.changes_before) + @changes.size == @change_count
 }
 
+// Neither a change nor a wheel is waiting.
 pub fn Queue.is_empty(self) -> Bool { @changes.is_empty() and @wheels.is_empty() }
 
-pub fn Queue.pop(edit self) -> Change? {
+// Takes the next change. Call `pop_wheels` first, or this would pass any wheels ahead of it.
+pub fn Queue.pop_change(edit self) -> Change? {
   claim if (old self).is_valid()
       and (old self).wheels_taken() == spins_ahead_of(@received, (old self).taken()) {
     @is_valid()
@@ -123,7 +128,7 @@ pub fn Queue.pop(edit self) -> Change? {
 }
 
 // The next change, which may be behind some wheels.
-pub fn Queue.next(self) -> Change? { try @changes.first() }
+pub fn Queue.next_change(self) -> Change? { try @changes.first() }
 
 // The queue holds the presses and endings of the events so far, apart from those that were taken.
 pub spec fn Queue.is_valid(self) -> Bool {
@@ -204,5 +209,5 @@ spec fn Cursor.is_at_end_of(self, stroke: Stroke) -> Bool {
   @last_point == stroke.point and @is_in_window != stroke.has_left
 }
 
-// No change is queued, and the last event left the button up.
-pub spec fn Queue.is_at_rest(self) -> Bool { @changes.size == 0 and not @ends_pressed }
+// No change is queued, and the last event left the button up. Wheels may be waiting.
+pub spec fn Queue.is_button_at_rest(self) -> Bool { @changes.size == 0 and not @ends_pressed }

@@ -86,7 +86,7 @@ pub fn Pointer.begin_frame(edit self, events: [Event], previous: Layout) -> Sign
 
   must_wait = @is_layout_stale and not @queue.is_empty()
   wheels = if must_wait { List<Wheel>() } else { @queue.pop_wheels() }
-  change = if must_wait or not wheels.is_empty() { none } else { @queue.pop() }
+  change = if must_wait or not wheels.is_empty() { none } else { @queue.pop_change() }
   @is_layout_stale = change is some(:release(_) | :cancel(_))
 
   activity = match change {
@@ -134,7 +134,7 @@ fn Pointer.find_hovered(self, layout: Layout) -> Id? {
 fn Pointer.press(edit self, point: Point, previous: Layout) -> Activity? {
   @cursor = Cursor.at(point)
   @is_down = true
-  next = @queue.next()
+  next = @queue.next_change()
   @hold = previous.control_at(point).map(id => {
     quick_verdict = if next is some(:release(end)) { previous.control_at(end) == id } else { none }
     Hold { id, origin: point, position: point, quick_verdict }
@@ -217,10 +217,11 @@ pub spec fn Pointer.is_at_rest(self) -> Bool { @is_button_at_rest() and not @is_
 
 // The same, though wheels may be waiting.
 pub spec fn Pointer.is_button_at_rest(self) -> Bool {
-  @queue.is_at_rest() and not @is_down and @hold is none
+  @queue.is_button_at_rest() and not @is_down and @hold is none
 }
 
-pub spec fn Pointer.may_press(self) -> Bool { not @is_layout_stale }
+// The next frame may act on a press or on wheels, without waiting for another layout.
+pub spec fn Pointer.is_layout_fresh(self) -> Bool { not @is_layout_stale }
 
 // Where the last frame put the pointer.
 pub spec fn Pointer.position(self) -> Point? { @cursor.position() }
@@ -229,7 +230,7 @@ pub spec fn Pointer.position(self) -> Point? { @cursor.position() }
 // while a press or a wheel waits.
 pub spec fn Pointer.next_position(self, events: [Event]) -> Point? {
   if @last_due(events) is some(spin) {
-    return if @may_press() { spin.position } else { @position() }
+    return if @is_layout_fresh() { spin.position } else { @position() }
   }
 
   newest = position_of(@received() + events)
@@ -238,7 +239,7 @@ pub spec fn Pointer.next_position(self, events: [Event]) -> Point? {
     return if stroke.ending is none { newest } else { stroke.position() }
   }
 
-  if @may_press() { stroke.origin } else { @position() }
+  if @is_layout_fresh() { stroke.origin } else { @position() }
 }
 
 // What a frame does with the strokes, before it finds out which controls are declared.
@@ -254,7 +255,7 @@ pub spec data Play {
 // that are due come first, and take a hold only as far as the last of them.
 pub spec fn Pointer.next_play(self, events: [Event], previous: Layout) -> Play {
   if @last_due(events) is some(spin) {
-    if not @may_press() { return Play {} }
+    if not @is_layout_fresh() { return Play {} }
     play = if @is_down and spin.stroke is some(it) {
       continued(@hold, it, previous)
     } else {
@@ -266,7 +267,7 @@ pub spec fn Pointer.next_play(self, events: [Event], previous: Layout) -> Play {
 
   stroke = @next_stroke(events) else return Play {}
   if @is_down { return continued(@hold, stroke, previous) }
-  if @may_press() { begun(stroke, previous) } else { Play {} }
+  if @is_layout_fresh() { begun(stroke, previous) } else { Play {} }
 }
 
 // A stroke's first frame gives it to the control at its origin.
@@ -311,7 +312,7 @@ spec fn continued(before: Hold?, stroke: Stroke, previous: Layout) -> Play {
 // This has moved on from `before` by that play, apart from its hold.
 pub spec fn Pointer.has_played(self, before: Pointer, play: Play) -> Bool {
   @is_down == play.is_down
-    and @may_press() != play.has_ended
+    and @is_layout_fresh() != play.has_ended
     and @wheels_played() == before.wheels_played() + play.wheel_count
     and @finished() == before.finished() + if play.has_ended { 1 } else { 0 }
 }

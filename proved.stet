@@ -207,7 +207,7 @@ spec fn shows_if_centered(place: Int, shown: Int, kept: Int, viewport: Int, cont
 // brought.
 pub fn no_distance_lost(edit ui: Ui<Int>, turn: Turn) -> Outcome {
   spec start = (old ui).pointer.wheels_played()
-  spec count = if (old ui).pointer.may_press() {
+  spec count = if (old ui).pointer.is_layout_fresh() {
     (old ui).pointer.wheels_due(turn.events)
   } else {
     0
@@ -573,7 +573,7 @@ spec fn wheels_left(ui: Ui<Int>) -> Int {
 spec fn frames_left(ui: Ui<Int>) -> Int {
   3 * strokes_left(ui)
     + 2 * wheels_left(ui)
-    - if ui.pointer.is_down { 2 } else if ui.pointer.may_press() { 1 } else { 0 }
+    - if ui.pointer.is_down { 2 } else if ui.pointer.is_layout_fresh() { 1 } else { 0 }
 }
 
 // ---- Duplicates ----

@@ -101,7 +101,7 @@ pub type Ui<State: Owned> {
   internal readonly scrolls: Memory<Scroll>,
   internal readonly grace_frames: Size,
 }
-  // No press, release or cancel is lost, repeated or put out of order.
+  // No press, release, cancel or wheel is lost, repeated or put out of order.
   claim @pointer.is_valid()
 
 // State is retired at the end of the first frame that doesn't use it, unless `grace_frames` lets it
@@ -120,8 +120,8 @@ pub fn Ui.new(grace_frames: Size = 0) -> Ui<State> {
 pub fn Ui.remembered(self, id: Id) -> read State? { @memory.get(id) }
 
 // Runs one frame. `events` is the input since the last frame, oldest first, and `declare` declares
-// every control. A frame acts on at most one press, release or run of wheels, and keeps the rest
-// for later frames.
+// every control. A frame acts on at most one press, release, cancel or run of wheels, and keeps the
+// rest for later frames.
 pub fn Ui.frame(edit self, events: [Event], declare: fn(edit Frame<State>)) -> Report {
   // A control that this frame didn't declare doesn't hold the pointer.
   claim result.holder == @holder()
@@ -328,7 +328,7 @@ pub spec fn Ui.is_at_rest(self) -> Bool { @pointer.is_at_rest() }
 
 // The next frame would give a press at this point to this control.
 pub spec fn Ui.is_offering(self, id: Id, point: Point) -> Bool {
-  @pointer.may_press() and @layout.control_at(point) == id
+  @pointer.is_layout_fresh() and @layout.control_at(point) == id
 }
 
 pub spec fn Frame.remembered<State: Owned + Copy>(self, id: Id) -> State? { @memory.get(id) }

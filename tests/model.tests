@@ -149,7 +149,7 @@ type Model {
   is_down: Bool = false,
   holder: Id? = none,
   hovered: Id? = none,
-  may_press: Bool = false,
+  is_layout_fresh: Bool = false,
 
   // Each point that has been read since the latest press, beginning with its own.
   path: List<Point> = [],
@@ -199,11 +199,11 @@ fn Model.turn_wheel(edit self, distance: Distance) {
 // Reads events up to the first that changes the button, or the last of the wheels before that, and
 // returns what the holder is told.
 fn Model.read_input(edit self) -> Interaction {
-  may_press = replace(edit @may_press, true)
+  is_layout_fresh = replace(edit @is_layout_fresh, true)
   @unused_wheel = none
   while not @waiting.is_empty() {
     next = @waiting.first_where(event => event is :wheel(_) or @changes_button(event))
-    if next is not none and not may_press { return Interaction {} }
+    if next is not none and not is_layout_fresh { return Interaction {} }
     if @unused_wheel is not none and next is not some(:wheel(_)) { break }
     if @waiting[0] is :press(_) and @is_down { @waiting.insert(0, :cancel) }
 
@@ -219,7 +219,7 @@ fn Model.read_input(edit self) -> Interaction {
     if event is :press(_) { return @press() }
     if @is_down and event is :release(_) | :cancel {
       @is_down = false
-      @may_press = false
+      @is_layout_fresh = false
       @pointer = @last_read
       if event is :cancel { return Interaction { was_canceled: true } }
       was_clicked = id_at(@judged_by else @previous, @pointer) == @holder
