@@ -2,7 +2,7 @@
 
 import ./geometry { Offset, Point }
 import ./id { Id }
-import ./input { Cursor, Event, Queue, Wheel, are_wheels, wheels_keep_their_turn }
+import ./input { Change, Cursor, Event, Queue, Wheel, are_wheels, wheels_keep_their_turn }
 import ./layout { Layout }
 import ./proofs/strokes { Spin, Stroke, position_of, spins_ahead_of, spins_of, strokes_of }
 
@@ -45,6 +45,9 @@ pub type Pointer {
   had_effect: Bool = false,
 }
 
+// The input that one frame acts on. A run of wheels has the cursor of the last of them.
+type Action = wait | wheels(List<Wheel>, Cursor) | change(Change) | move
+
 pub fn Pointer.new() -> Pointer { Pointer {} }
 
 pub fn Pointer.holder(self) -> Id? { @hold?.id }
@@ -83,30 +86,34 @@ pub fn Pointer.begin_frame(edit self, events: [Event], previous: Layout) -> Sign
   claim if (old self).is_valid() { result.position == (old self).next_position(events) }
 
   @queue.push_all(events)
+  action = @take_action()
+  @is_layout_stale = action is :change(:release(_) | :cancel(_))
 
-  must_wait = @is_layout_stale and not @queue.is_empty()
-  wheels = if must_wait { List<Wheel>() } else { @queue.pop_wheels() }
-  change = if must_wait or not wheels.is_empty() { none } else { @queue.pop_change() }
-  @is_layout_stale = change is some(:release(_) | :cancel(_))
-
-  activity = match change {
-    some(:press(point)) => @press(point, previous)
-    some(:release(point)) => @release(point, previous)
-    some(:cancel(cursor)) => {
-      @cursor = cursor
-      @end_hold(:canceled)
-    }
-    none => {
-      if not must_wait { @cursor = wheels.last()?.cursor else @queue.newest }
-      @follow(:held)
-    }
+  activity = match action {
+    :wait => @follow(:held)
+    :wheels(_, cursor) => @move_to(cursor)
+    :change(:press(point)) => @press(point, previous)
+    :change(:release(point)) => @release(point, previous)
+    :change(:cancel(cursor)) => @cancel(cursor)
+    :move => @move_to(@queue.newest)
   }
 
   hovered = @find_hovered(previous)
   was_dragged = activity is some(it) and it.drag.step != Offset { x: 0, y: 0 }
-  @had_effect = change is not none or not wheels.is_empty() or was_dragged or hovered != @hovered
+  @had_effect = action is :wheels(_, _) | :change(_) or was_dragged or hovered != @hovered
   @hovered = hovered
+  wheels = if take action is :wheels(run, _) { run } else { List<Wheel>() }
   Signals { position: @cursor.position(), hovered, activity, wheels }
+}
+
+// Queued input waits for a fresh layout, and then goes in its order. Only when there's none does
+// the pointer catch up with the newest move.
+fn Pointer.take_action(edit self) -> Action {
+  if @is_layout_stale and not @queue.is_empty() { return :wait }
+
+  wheels = @queue.pop_wheels()
+  if wheels.last()?.cursor is some(cursor) { return :wheels(wheels, cursor) }
+  if @queue.pop_change() is some(change) { :change(change) } else { :move }
 }
 
 // Takes the hold away from a control that this frame didn't declare.
@@ -131,6 +138,11 @@ fn Pointer.find_hovered(self, layout: Layout) -> Id? {
   if @is_down and @holder() != id { none } else { id }
 }
 
+fn Pointer.move_to(edit self, cursor: Cursor) -> Activity? {
+  @cursor = cursor
+  @follow(:held)
+}
+
 fn Pointer.press(edit self, point: Point, previous: Layout) -> Activity? {
   @cursor = Cursor.at(point)
   @is_down = true
@@ -148,6 +160,11 @@ fn Pointer.release(edit self, point: Point, previous: Layout) -> Activity? {
   is_click =
     @hold is some(hold) and (hold.quick_verdict else (previous.control_at(point) == hold.id))
   @end_hold(if is_click { :clicked } else { :released })
+}
+
+fn Pointer.cancel(edit self, cursor: Cursor) -> Activity? {
+  @cursor = cursor
+  @end_hold(:canceled)
 }
 
 fn Pointer.end_hold(edit self, ending: Phase) -> Activity? {
