@@ -14,37 +14,43 @@ pub data Axis { offset: Length = 0, limit: Length = 0 } where offset <= limit
 pub data Scroll { x: Axis = Axis {}, y: Axis = Axis {} }
 
 // Brings the offset within a new declaration's limits, or replaces it by the stop for a jump.
-// Returns where the region is shown, which isn't stored, so that wheels of less than a step add up.
-pub fn Scroll.declare(
-  edit self,
+// Returns what to keep, and where the region is shown. Those differ, so that wheels of less than a
+// step add up.
+pub fn Scroll.fitted(
+  self,
   viewport: Viewport,
   content: Extent,
   jump_to: Offset?,
   step: Extent,
-) -> RegionOffset {
+) -> (Scroll, RegionOffset) {
   // The next wheels stop at these, so they can't move what this declaration would take back.
-  claim @x.limit == limit_of(viewport.width, content.width)
-  claim @y.limit == limit_of(viewport.height, content.height)
+  claim result.0.x.limit == limit_of(viewport.width, content.width)
+  claim result.0.y.limit == limit_of(viewport.height, content.height)
 
-  Offset {
-    x: @x.declare(viewport.width, content.width, jump_to?.x, step.width),
-    y: @y.declare(viewport.height, content.height, jump_to?.y, step.height),
+  counted = step_that_counts(step, viewport)
+  x = @x.fitted(viewport.width, content.width, jump_to?.x, counted.width)
+  y = @y.fitted(viewport.height, content.height, jump_to?.y, counted.height)
+  (Scroll { x, y }, Offset { x: x.nearest_stop(counted.width), y: y.nearest_stop(counted.height) })
+}
+
+// A step that's larger than the viewport counts as none, since its stops would skip some content.
+fn step_that_counts(step: Extent, viewport: Viewport) -> Extent {
+  Extent {
+    width: if step.width <= viewport.width { step.width } else { 1 },
+    height: if step.height <= viewport.height { step.height } else { 1 },
   }
 }
 
-fn Axis.declare(
-  edit self,
+fn Axis.fitted(
+  self,
   viewport: Coordinate,
   content: Coordinate,
   jump_to: Int?,
-  declared_step: Coordinate,
-) -> Length {
-  // A step that's larger than the viewport counts as none, since its stops would skip some content.
-  step = if declared_step <= viewport { declared_step } else { 1 }
+  step: Coordinate,
+) -> Axis {
   limit = max(content - max(viewport, 0), 0)
-  self = Axis { offset: (jump_to else @offset).clamp(0, limit), limit }
-  if jump_to is not none { @offset = @stop_below(step) }
-  @nearest_stop(step)
+  wanted = Axis { offset: (jump_to else @offset).clamp(0, limit), limit }
+  if jump_to is none { wanted } else { Axis { offset: wanted.stop_below(step), limit } }
 }
 
 // Showing this one means that a brush of the wheel moves a region neither way. A tie goes to the

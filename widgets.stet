@@ -267,7 +267,9 @@ fn Frame.open_region(
     Offset { x: 0, y: 0 }
   } else {
     edit scroll = @scrolls.remember(id, Scroll {})
-    scroll.declare(viewport, content, jump_to, step)
+    (kept, shown) = scroll.fitted(viewport, content, jump_to, step)
+    scroll = kept
+    shown
   }
 
   interaction = @add_area(id, viewport, layer, :region(offset))
