@@ -317,3 +317,4 @@ wheels and any layers.
   use, such as what a list of events means, which control is on top, and where a region's stops are.
 - tests/ has a file for each subject. Those about scrolling are in tests/regions/, where the first
   line of each says what belongs in it.
+- test/readme.sh runs this page's two programs, and checks that they print what it says.
