@@ -11,7 +11,8 @@ sections that can be reordered.
 ## A first button
 A *frame* is one pass over your interface, which you run with `ui.frame`. You give it the events
 that have arrived since the last frame, and a closure that *declares* each control. A *control* is a
-rectangle with a name, and a *scope* groups names, as a folder groups files.
+rectangle with a name, and a *scope* groups names, as a folder groups files. `remember` keeps a
+value from frame to frame, and `report.duplicates` lists any name that you declared twice.
 
 To run this program, make a project with `stet new app tool empty`, and add the package to it. Then
 save the program as its src/main.stet, and run `stet run`.

@@ -53,8 +53,8 @@ fn Axis.fitted(
   if jump_to is none { wanted } else { Axis { offset: wanted.stop_below(step), limit } }
 }
 
-// Showing this one means that a brush of the wheel moves a region neither way. A tie goes to the
-// lower.
+// A region is shown at the nearest stop, so that a brush of the wheel moves it neither way. A tie
+// goes to the lower.
 fn Axis.nearest_stop(self, step: Coordinate) -> Length {
   claim result == Stops { limit: @limit, step }.nearest(@offset)
 
